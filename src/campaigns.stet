@@ -1,0 +1,32 @@
+// The planners' routes for campaigns.
+import error
+import server/http { Request, Response, Staff }
+import server/verbs { Verbs }
+import ./plan { Name, Plan }
+import ./state { Campaign, State, database }
+
+pub fn add_routes(edit router: http.Router<Text>) {
+  router.read("GET /campaigns/:name", show)
+  router.write("PUT /campaigns/:name", put)
+}
+
+fn show(_: Staff<Text>, request: Request, name: Name) -> Plan {
+  database.read(request, state => error.found(state.campaigns.get(name)).plan)
+}
+
+fn put(planner: Staff<Text>, request: Request, name: Name, plan: Plan) -> Response {
+  database.write(request, planner, (state, _) => {
+    status: u16 = if state.campaigns.has(name) { 200 } else { 201 }
+    save_plan(edit state, name, plan)
+    http.json_of(status, plan)
+  })
+}
+
+// Adds a campaign, or replaces its plan.
+pub fn save_plan(edit state: State, name: Name, plan: Plan) {
+  if plan.ends <= plan.starts {
+    fail error.bad_request("The run has to end after it starts.", code: "empty_run")
+  }
+
+  state.campaigns.put(name, Campaign { plan })
+}

@@ -1,0 +1,36 @@
+import json
+import server/scenarios { kill, start }
+import ./scene { add_campaign, late_plan, opening, planner, put_plan, with_server }
+
+with scenarios
+
+test "a plan can be replaced, and survives a crash" {
+  with_server(() => {
+    expect planner().get("/campaigns/spring").status() == 404
+    add_campaign("spring", late_plan())
+    larger = Plan { ..late_plan(), total: 2000 }
+    expect put_plan("spring", larger).status() == 200
+
+    kill()
+    start([])
+    expect json.decode<Plan>(planner().get("/campaigns/spring").body) == larger
+  })
+}
+
+// Sends a good plan with one piece of its JSON replaced, and returns the status.
+fn put_altered(good: Str, bad: Str) -> Int {
+  planner().put("/campaigns/spring", json.encode(late_plan()).replace(good, bad)).status()
+}
+
+test "a plan that makes no sense is refused" {
+  with_server(() => {
+    expect put_altered(`"total":1000`, `"total":0`) == 400
+    expect put_altered(`["a"]`, `[]`) == 400
+    for ends in [opening, opening - 1h] {
+      empty = Plan { ..late_plan(), starts: opening, ends }
+      expect put_plan("spring", empty).text_at("error") == "empty_run"
+    }
+
+    expect planner().get("/campaigns/spring").status() == 404
+  })
+}

@@ -1,0 +1,60 @@
+// A service that paces ad campaigns. NOTES.md lists what must always hold, and `State.rules` in
+// state.stet holds every change to the data to it.
+
+import cores
+import settings
+import system
+import server/auth
+import server/config
+import server/http
+import server/saved_state
+import ./campaigns
+import ./state { database }
+
+// Planners are the staff, and may call every route.
+const ad_server_role = 0
+const planner_role = 1
+
+fn add_routes(edit router: http.Router<Text>) {
+  campaigns.add_routes(edit router)
+  router.health("/healthz", () => true)
+}
+
+// The prefixes keep a planner and an ad server of the same name from sharing idempotency keys.
+fn sign_in(
+  request: http.SignInRequest,
+  planners: config.Tokens,
+  ad_servers: config.Tokens,
+) -> auth.SignIn<Text> {
+  if auth.verify_token(request.bearer(), planners) is some(planner) {
+    return auth.by_proof_lookup(planner, known => :found("planner:{known.id}", planner_role))
+  }
+
+  ad_server = auth.verify_token(request.bearer(), ad_servers)
+  auth.by_proof_lookup(ad_server, known => :found("ad-server:{known.id}", ad_server_role))
+}
+
+fn main() {
+  system.private_file_modes()  // so that this machine's other users can't read what it saves
+  host = settings.host("HOST") else "127.0.0.1"
+  port = settings.port("PORT") else 8080
+  planners = config.tokens_from_env("PLANNER_TOKENS")
+  ad_servers = config.tokens_from_env("AD_SERVER_TOKENS")
+  http_config = http.Config { max_body: 65_536, staff_role: planner_role }
+
+  // Check the settings first, since opening the data may upgrade it, and that can't be undone.
+  http_config.validate(host)
+  with saved_state.Store = database.open() {
+    cores.each(config.core_count(port), _ => {
+      http.serve(
+        host,
+        port,
+        http_config,
+        request => sign_in(request, planners, ad_servers),
+        http.coded_errors,
+        add_routes,
+        store: database.upkeep(),
+      )
+    })
+  }
+}

@@ -1,0 +1,26 @@
+// What a planner sets for a campaign.
+import json { Json }
+
+// Names a campaign, an ad or a group. It can go in a URL as it is.
+pub type Name = Text
+  where is_name(it), "must be 1 to 64 lower-case letters, digits, hyphens or underscores"
+
+fn is_name(text: Str) -> Bool {
+  1 <= text.size <= 64 and text.bytes.all(byte => byte is 'a'..='z' | '0'..='9' | '-' | '_')
+}
+
+expect is_name("spring_sale-2") and not is_name(each("", "Spring", "a/b", "a".repeat(65)))
+
+// A number of impressions.
+pub type Count = Int where 1 <= it <= 1_000_000_000_000
+
+pub type Ads = List<Name> where 1 <= it.size <= 100, "must list 1 to 100 ads"
+
+pub data Plan {
+  total: Count,
+  starts: Moment,
+  ends: Moment,  // the first moment after the run
+  ads: Ads,
+}
+
+pub Plan is Json

@@ -1,0 +1,35 @@
+// Helpers for the tests that run the real server on a simulated network, disk and clock.
+import json
+import server/scenarios { Reply, TestClient, as_user }
+import ./main
+import ./plan { Plan }
+
+const planner_token = "planner-token-for-tests"
+const ad_server_token = "ad-server-token-for-tests"
+
+// Monday 2027-03-01 at 09:00 UTC. Every scene begins just after it.
+pub const opening = Moment.from_seconds(1_803_891_600)
+
+pub fn with_server(scene: fn()) {
+  tokens = ["PLANNER_TOKENS=pat:{planner_token}", "AD_SERVER_TOKENS=edge:{ad_server_token}"]
+  scenarios.run(main.main, settings: tokens, scene)
+}
+
+pub fn planner() -> TestClient {
+  as_user("pat").with_header("authorization", "Bearer {planner_token}")
+}
+
+pub fn ad_server() -> TestClient {
+  as_user("edge").with_header("authorization", "Bearer {ad_server_token}")
+}
+
+// A plan that's nine tenths through its run when a scene opens, so it has a lot to catch up on.
+pub fn late_plan() -> Plan {
+  Plan { total: 1000, starts: opening - 90h, ends: opening + 10h, ads: ["a"] }
+}
+
+pub fn put_plan(name: Str, plan: Plan) -> Reply {
+  planner().put("/campaigns/{name}", json.encode(plan))
+}
+
+pub fn add_campaign(name: Str, plan: Plan) { expect put_plan(name, plan).status() == 201 }
