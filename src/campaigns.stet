@@ -2,6 +2,7 @@
 import error
 import server/http { Request, Response, Staff }
 import server/verbs { Verbs }
+import ./pace
 import ./plan { Name, Plan }
 import ./state { Campaign, State, database }
 
@@ -24,8 +25,8 @@ fn put(planner: Staff<Text>, request: Request, name: Name, plan: Plan) -> Respon
 
 // Adds a campaign, or replaces its plan.
 pub fn save_plan(edit state: State, name: Name, plan: Plan) {
-  if plan.ends <= plan.starts {
-    fail error.bad_request("The run has to end after it starts.", code: "empty_run")
+  if not pace.has_airtime(plan) {
+    fail error.bad_request("The run needs some time whose weight isn't 0.", code: "empty_run")
   }
 
   state.campaigns.put(name, Campaign { plan })

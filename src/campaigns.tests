@@ -26,6 +26,10 @@ test "a plan that makes no sense is refused" {
   with_server(() => {
     expect put_altered(`"total":1000`, `"total":0`) == 400
     expect put_altered(`["a"]`, `[]`) == 400
+    expect put_altered(`"pattern":[1,`, `"pattern":[`) == 400
+    expect put_altered(`"pattern":[1,`, `"pattern":[-1,`) == 400
+    silent = Plan { ..late_plan(), pattern: List.filled(24, 0) }
+    expect put_plan("spring", silent).text_at("error") == "empty_run"
     for ends in [opening, opening - 1h] {
       empty = Plan { ..late_plan(), starts: opening, ends }
       expect put_plan("spring", empty).text_at("error") == "empty_run"

@@ -16,10 +16,18 @@ pub type Count = Int where 1 <= it <= 1_000_000_000_000
 
 pub type Ads = List<Name> where 1 <= it.size <= 100, "must list 1 to 100 ads"
 
+pub type Weight = Int where 0 <= it <= 1_000_000_000
+
+// The relative traffic in each hour of a day from midnight UTC, or of a week from Monday's.
+pub type Pattern = List<Weight> where it.size == 24 or it.size == 168, "must have 24 or 168 weights"
+
+pub const even_pattern: Pattern = List.filled(24, 1)
+
 pub data Plan {
   total: Count,
   starts: Moment,
   ends: Moment,  // the first moment after the run
+  pattern: Pattern = even_pattern,
   ads: Ads,
 }
 

@@ -1,0 +1,64 @@
+// How many impressions a campaign should have delivered by a given time.
+import ./plan { Count, Pattern, Plan }
+
+// A campaign aims this far ahead of its pattern. Otherwise its last impressions would fall due just
+// as its run ended, with no time left to show them.
+pub const lead = 5m
+
+const hour_ms = 3_600_000
+
+// Patterns repeat from here, so a daily one starts at midnight UTC and a weekly one on Monday.
+const first_monday = Moment.epoch() + 96h
+
+// Returns the weight of the hour that `time` is in.
+pub fn weight_at(pattern: Pattern, time: Moment) -> Int {
+  hours = (time.ms() - first_monday.ms()).floor_div(hour_ms)
+  pattern[hours.floor_mod(pattern.size)]
+}
+
+// Adds up the weight of every millisecond from `first_monday` to `time`.
+fn traffic_until(pattern: Pattern, time: Moment) -> i128 {
+  elapsed = time.ms() - first_monday.ms()
+  hours = elapsed.floor_div(hour_ms)
+  hour = hours.floor_mod(pattern.size)
+  in_whole_hours = i128(hours.floor_div(pattern.size)) * pattern.sum() + pattern[..hour].sum()
+  in_whole_hours * hour_ms + i128(pattern[hour]) * elapsed.floor_mod(hour_ms)
+}
+
+fn traffic_since_start(plan: Plan, time: Moment) -> i128 {
+  traffic_until(plan.pattern, time) - traffic_until(plan.pattern, plan.starts)
+}
+
+// Returns whether the run has any time whose weight isn't 0.
+pub fn has_airtime(plan: Plan) -> Bool { traffic_since_start(plan, plan.ends) > 0 }
+
+// Returns the total's share for the traffic that has passed by `time`, rounded up.
+pub fn due_by(plan: Plan, time: Moment) -> Size {
+  claim result <= plan.total
+  claim if time >= plan.ends { result == plan.total }
+
+  if time >= plan.ends { return plan.total }
+  if time <= plan.starts { return 0 }
+  share_of(plan.total, traffic_since_start(plan, time), traffic_since_start(plan, plan.ends))
+}
+
+fn share_of(total: Count, part: i128, whole: i128) -> Size {
+  require 0 <= part <= whole and whole > 0
+  claim result <= total
+
+  Int((part * total + whole - 1) / whole)
+}
+
+// Where a campaign stands. `taken` is its confirmed and pending impressions.
+pub data Standing { due: Size, taken: Size }
+
+pub fn standing(plan: Plan, taken: Size, now: Moment) -> Standing {
+  Standing { due: if now < plan.starts { 0 } else { due_by(plan, now + lead) }, taken }
+}
+
+pub fn Standing.behind_by(self) -> Size { max(@due - @taken, 0) }
+
+// Compares the shares of what's due that are missing.
+pub fn Standing.is_further_behind(self, other: Standing) -> Bool {
+  i128(@behind_by()) * other.due > i128(other.behind_by()) * @due
+}
