@@ -29,5 +29,14 @@ pub fn save_plan(edit state: State, name: Name, plan: Plan) {
     fail error.bad_request("The run needs some time whose weight isn't 0.", code: "empty_run")
   }
 
-  state.campaigns.put(name, Campaign { plan })
+  var campaign = state.campaigns.get(name) else Campaign { plan }
+  if plan.total < campaign.tally.taken() {
+    fail error.conflict(
+      "More impressions than that are confirmed or pending.",
+      code: "total_too_low",
+    )
+  }
+
+  campaign.plan = plan
+  state.campaigns.put(name, campaign)
 }

@@ -1,6 +1,6 @@
 import json
 import server/scenarios { kill, start }
-import ./scene { add_campaign, late_plan, opening, planner, put_plan, with_server }
+import ./scene { add_campaign, count_served, late_plan, opening, planner, put_plan, with_server }
 
 with scenarios
 
@@ -36,5 +36,17 @@ test "a plan that makes no sense is refused" {
     }
 
     expect planner().get("/campaigns/spring").status() == 404
+  })
+}
+
+test "a total can be raised, but not cut below what's taken" {
+  with_server(() => {
+    add_campaign("spring", late_plan())
+    expect count_served(3) == 3
+    expect put_plan("spring", Plan { ..late_plan(), total: 2 }).text_at("error") == "total_too_low"
+    expect put_plan("spring", Plan { ..late_plan(), total: 3 }).status() == 200
+    expect count_served(3) == 0
+    expect put_plan("spring", Plan { ..late_plan(), total: 4 }).status() == 200
+    expect count_served(3) == 1
   })
 }

@@ -8,7 +8,9 @@ import server/auth
 import server/config
 import server/http
 import server/saved_state
+import server/saved_state_disk
 import ./campaigns
+import ./impressions
 import ./state { database }
 
 // Planners are the staff, and may call every route.
@@ -17,6 +19,7 @@ const planner_role = 1
 
 fn add_routes(edit router: http.Router<Text>) {
   campaigns.add_routes(edit router)
+  impressions.add_routes(edit router)
   router.health("/healthz", () => true)
 }
 
@@ -42,9 +45,12 @@ fn main() {
   ad_servers = config.tokens_from_env("AD_SERVER_TOKENS")
   http_config = http.Config { max_body: 65_536, staff_role: planner_role }
 
+  // An ad server may send an idempotency key with every request of a busy day.
+  store_options = saved_state.Options { max_idempotency_keys_per_caller: system.no_limit }
+
   // Check the settings first, since opening the data may upgrade it, and that can't be undone.
   http_config.validate(host)
-  with saved_state.Store = database.open() {
+  with saved_state.Store = saved_state_disk.open(database, store_options) {
     cores.each(config.core_count(port), _ => {
       http.serve(
         host,

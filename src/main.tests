@@ -15,3 +15,9 @@ test "only planners can see or change what's planned" {
     }
   })
 }
+
+test "asking for an ad takes a token" {
+  with_server(() => {
+    expect anonymous().post("/impressions", `{"viewer":"ann"}`).status() == 401
+  })
+}

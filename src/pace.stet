@@ -3,7 +3,7 @@ import ./plan { Count, Pattern, Plan }
 
 // A campaign aims this far ahead of its pattern. Otherwise its last impressions would fall due just
 // as its run ended, with no time left to show them.
-pub const lead = 5m
+const lead = 5m
 
 const hour_ms = 3_600_000
 
@@ -11,9 +11,13 @@ const hour_ms = 3_600_000
 const first_monday = Moment.epoch() + 96h
 
 // Returns the weight of the hour that `time` is in.
-pub fn weight_at(pattern: Pattern, time: Moment) -> Int {
+fn weight_at(pattern: Pattern, time: Moment) -> Int {
   hours = (time.ms() - first_monday.ms()).floor_div(hour_ms)
   pattern[hours.floor_mod(pattern.size)]
+}
+
+pub fn is_on_air(plan: Plan, now: Moment) -> Bool {
+  plan.starts <= now < plan.ends and weight_at(plan.pattern, now) > 0
 }
 
 // Adds up the weight of every millisecond from `first_monday` to `time`.

@@ -33,3 +33,14 @@ pub fn put_plan(name: Str, plan: Plan) -> Reply {
 }
 
 pub fn add_campaign(name: Str, plan: Plan) { expect put_plan(name, plan).status() == 201 }
+
+pub fn ask(viewer: Str) -> Reply {
+  ad_server().post("/impressions", json.object().put("viewer", viewer).finish())
+}
+
+// Asks for this many different viewers, and returns how many of them get an ad.
+pub fn count_served(viewers: Size) -> Int {
+  statuses = List.filled_by(viewers, i => ask("viewer-{i}").status())
+  expect statuses.all(status => status is 201 | 204)
+  statuses.count(status => status == 201)
+}

@@ -1,0 +1,43 @@
+// Chooses what to show a viewer. Nothing here changes the state.
+import ./pace { Standing }
+import ./state { Campaign, State }
+
+// An ad, by its position in its campaign's list.
+pub data Pick { campaign: Text, position: Size }
+
+data Contender { name: Text, standing: Standing, ends: Moment }
+
+pub fn choose(state: State, now: Moment) -> Pick? {
+  Pick { campaign: (try ranked_contenders(state, now).first()).name, position: 0 }
+}
+
+// Returns the campaigns that want an impression now, with the furthest behind first.
+fn ranked_contenders(state: State, now: Moment) -> List<Contender> {
+  var contenders = List<Contender>()
+  for row in state.campaigns.all_by(it => it.ends).after(now) {
+    campaign = row.value()
+    standing = standing_if_contending(campaign, now) else continue
+    contenders.push(Contender { name: row.key(), standing, ends: campaign.plan.ends })
+  }
+
+  contenders.sort_with(goes_before)
+  contenders
+}
+
+// A campaign contends while it's on the air and behind its pace.
+fn standing_if_contending(campaign: Campaign, now: Moment) -> Standing? {
+  claim if result is not none {
+    campaign.plan.starts <= now < campaign.plan.ends
+      and campaign.tally.confirmed + campaign.tally.pending < campaign.plan.total
+  }
+
+  if not pace.is_on_air(campaign.plan, now) { return none }
+  standing = pace.standing(campaign.plan, campaign.tally.taken(), now)
+  if standing.behind_by() > 0 { standing } else { none }
+}
+
+fn goes_before(a: Contender, b: Contender) -> Bool {
+  if a.standing.is_further_behind(b.standing) { return true }
+  if b.standing.is_further_behind(a.standing) { return false }
+  (a.ends, a.name[..]) < (b.ends, b.name[..])
+}

@@ -1,0 +1,52 @@
+import server/scenarios { move_clock }
+import ./plan { Pattern, Plan }
+import ./scene { add_campaign, ask, count_served, late_plan, opening, with_server }
+
+with scenarios
+
+test "the campaign that's missing the largest share goes first" {
+  with_server(() => {
+    add_campaign("large", Plan { ..late_plan(), total: 6 })
+    add_campaign("small", Plan { ..late_plan(), total: 2 })
+    winners = List.filled_by(8, i => ask("viewer-{i}").text_at("campaign"))
+    expect winners.join(" ") == "large small large large large small large large"
+    expect ask("ann").status() == 204
+  })
+}
+
+test "a tie goes to the campaign that ends first" {
+  with_server(() => {
+    add_campaign("later", late_plan())
+    add_campaign("sooner", Plan { ..late_plan(), ends: opening + 1h })
+    expect ask("ann").text_at("campaign") == "sooner"
+  })
+}
+
+test "a campaign keeps to its pace and its run, however much traffic there is" {
+  with_server(() => {
+    add_campaign("spring", Plan {
+      ..late_plan(),
+      total: 20,
+      starts: opening + 1h,
+      ends: opening + 5h,
+    })
+
+    expect count_served(12) == 0
+    move_clock(1h)
+    expect count_served(12) == 1
+    move_clock(2h)
+    expect count_served(12) == 10
+    move_clock(2h)
+    expect count_served(12) == 0
+  })
+}
+
+test "a campaign doesn't catch up in an hour with no weight" {
+  with_server(() => {
+    pattern: Pattern = List.filled_by(24, hour => if hour == 9 { 0 } else { 1 })
+    add_campaign("spring", Plan { ..late_plan(), pattern })
+    expect count_served(3) == 0
+    move_clock(1h)
+    expect count_served(3) == 3
+  })
+}

@@ -1,0 +1,27 @@
+// The ad servers' routes.
+import json { Json }
+import server/http { Request, Response, SignedIn }
+import server/verbs { Verbs }
+import ./choice
+import ./ledger
+import ./state { Impression, Status, database }
+
+pub fn add_routes(edit router: http.Router<Text>) { router.write("POST /impressions", serve_ad) }
+
+type Viewer = Text where 1 <= it.size <= 256, "must be 1 to 256 bytes"
+data Question is Json { viewer: Viewer }
+
+data ImpressionView is Json { id: Text, campaign: Text, ad: Text, status: Status }
+
+fn view(id: Str, impression: Impression) -> ImpressionView {
+  ImpressionView { id, campaign: impression.campaign, ad: impression.ad, status: impression.status }
+}
+
+// Choosing and reserving are one change, so two requests can't both take the last of anything.
+fn serve_ad(caller: SignedIn<Text>, request: Request, question: Question) -> Response {
+  database.write(request, caller, (state, tx) => {
+    pick = choice.choose(state, tx.now) else return http.empty(204)
+    id = tx.new_id()
+    http.json_of(201, view(id, ledger.reserve(edit state, id, pick, question.viewer, tx.now)))
+  })
+}

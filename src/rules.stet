@@ -1,0 +1,44 @@
+// The rules that every change has to follow, whichever route or job makes it. A change that breaks
+// one saves nothing.
+part of state
+
+pub State is saved_state.Stored {
+  fn rules(before: State, after: State, edit tx: Tx) {
+    // A new table won't compile until it's listed here.
+    State { campaigns, impressions: _ } = after
+
+    none_removed = campaigns.all_changes(before.campaigns, (_, _, campaign) => campaign is not none)
+    kept_campaigns = tx.keeps_rule("a campaign is never removed", none_removed)
+    proved require kept_campaigns
+
+    within_total = campaigns.all_changes(before.campaigns, (_, _, changed) => {
+      campaign = changed else return true
+      campaign.tally.confirmed + campaign.tally.pending <= campaign.plan.total
+    })
+
+    kept_total = tx.keeps_rule("a campaign never exceeds its total", within_total)
+    proved require kept_total
+
+    tallies_match = campaigns_count(before, after, :confirmed, tally => tally.confirmed)
+      and campaigns_count(before, after, :pending, tally => tally.pending)
+    kept_tallies = tx.keeps_rule("a campaign's tally counts its impressions", tallies_match)
+    proved require kept_tallies
+  }
+}
+
+// Returns whether `counter` moved, for each campaign, in step with its impressions of that status.
+inline fn campaigns_count(
+  before: State,
+  after: State,
+  status: Status,
+  counter: fn(Tally) -> Int,
+) -> Bool {
+  after.impressions.totals_match(
+    before.impressions,
+    key: impression => impression.campaign,
+    amount: impression => if impression.status == status { 1 } else { 0 },
+    totals: after.campaigns,
+    totals_before: before.campaigns,
+    total: campaign => counter(campaign.tally),
+  )
+}

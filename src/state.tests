@@ -1,0 +1,52 @@
+// Each test breaks a rule on purpose, so that it's noticed if the rule is weakened or removed.
+import ./choice { Pick }
+import ./ledger
+import ./scene { late_plan, opening }
+
+// Returns a state with one campaign, "spring", whose first ad is pending for "ann" with the id "1".
+fn one_pending(plan: Plan = late_plan()) -> State {
+  var state = State {}
+  state.campaigns.insert("spring", Campaign { plan })
+  _ = ledger.reserve(edit state, "1", Pick { campaign: "spring", position: 0 }, "ann", opening)
+  state
+}
+
+// Returns the name of the rule that refuses the change, if any does.
+fn rule_against(before: State, change: fn(edit State)) -> Text? {
+  var after = copy before, tx = saved_state.fake_tx("", opening)
+  change(edit after)
+  saved_state.run_rules(before, after, edit tx)
+  tx.broken_rule.map(rule => "{rule}")
+}
+
+// Gives "ann" a second impression with every count kept right, but without asking any limit.
+fn State.force_second(edit self, position: Size = 0) {
+  first = @impressions.get("1") else panic("there's a first")
+  ad = (@campaigns.get("spring") else panic("there's a campaign")).plan.ads[position]
+  @impressions.insert("2", Impression { ..first, ad, position, status: :pending })
+  _ = @campaigns.update("spring", campaign => { campaign.tally.pending += 1 })
+}
+
+test "a change that breaks no rule is allowed" {
+  expect rule_against(one_pending(), state => state.force_second()) is none
+}
+
+test "a campaign is never removed" {
+  expect rule_against(one_pending(), state => state.campaigns.remove("spring"))
+    == "a campaign is never removed"
+}
+
+test "a campaign never exceeds its total" {
+  sold_out = one_pending(Plan { ..late_plan(), total: 1 })
+  expect rule_against(sold_out, state => state.force_second())
+    == "a campaign never exceeds its total"
+}
+
+test "a campaign's tally counts its impressions" {
+  tally = each(Tally {}, Tally { confirmed: 1, pending: 1 })
+  rule = rule_against(one_pending(), state => {
+    _ = state.campaigns.update("spring", campaign => { campaign.tally = tally })
+  })
+
+  expect rule == "a campaign's tally counts its impressions"
+}
