@@ -29,6 +29,7 @@ test "a campaign keeps to its pace and its run, however much traffic there is" {
       total: 20,
       starts: opening + 1h,
       ends: opening + 5h,
+      confirm_within_seconds: 86_400,
     })
 
     expect count_served(12) == 0

@@ -1,20 +1,40 @@
 // The ad servers' routes.
 import json { Json }
 import server/http { Request, Response, SignedIn }
+import server/jobs
+import server/saved_state { Tx }
 import server/verbs { Verbs }
 import ./choice
 import ./ledger
-import ./state { Impression, Status, database }
+import ./state { Impression, State, Status, database }
 
-pub fn add_routes(edit router: http.Router<Text>) { router.write("POST /impressions", serve_ad) }
+pub fn add_routes(edit router: http.Router<Text>) {
+  router.write("POST /impressions", serve_ad)
+  router.write("PUT /impressions/:id/outcome", put_outcome)
+  router.background(() => {
+    jobs.when_due(database, state => state.impressions.times(it => it.expires), expire)
+  })
+}
 
 type Viewer = Text where 1 <= it.size <= 256, "must be 1 to 256 bytes"
 data Question is Json { viewer: Viewer }
 
-data ImpressionView is Json { id: Text, campaign: Text, ad: Text, status: Status }
+data ImpressionView is Json {
+  id: Text,
+  campaign: Text,
+  ad: Text,
+  status: Status,
+  confirm_by: Moment?,
+}
 
 fn view(id: Str, impression: Impression) -> ImpressionView {
-  ImpressionView { id, campaign: impression.campaign, ad: impression.ad, status: impression.status }
+  ImpressionView {
+    id,
+    campaign: impression.campaign,
+    ad: impression.ad,
+    status: impression.status,
+    confirm_by: if impression.status is :pending { impression.closes_at } else { none },
+  }
 }
 
 // Choosing and reserving are one change, so two requests can't both take the last of anything.
@@ -25,3 +45,13 @@ fn serve_ad(caller: SignedIn<Text>, request: Request, question: Question) -> Res
     http.json_of(201, view(id, ledger.reserve(edit state, id, pick, question.viewer, tx.now)))
   })
 }
+
+data Outcome is Json { appeared: Bool }
+
+fn put_outcome(caller: SignedIn<Text>, request: Request, id: Str, outcome: Outcome) -> Response {
+  database.write(request, caller, (state, tx) => {
+    http.json_of(200, view(id, ledger.record_outcome(edit state, id, outcome.appeared, tx.now)))
+  })
+}
+
+fn expire(edit state: State, edit _tx: Tx, id: Str) { ledger.expire(edit state, id) }

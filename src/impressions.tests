@@ -1,7 +1,7 @@
 import tasks
-import server/scenarios { Reply }
+import server/scenarios { Reply, kill, move_clock, start, wait }
 import ./plan { Plan }
-import ./scene { ad_server, add_campaign, ask, count_served, late_plan, with_server }
+import ./scene { ad_server, add_campaign, ask, count_served, late_plan, settle, with_server }
 
 with scenarios
 
@@ -23,5 +23,47 @@ test "whatever fails, a retry doesn't take a second impression" {
     _ = simulate(() => ask_with_key())
     expect ask_with_key().status() == 201
     expect count_served(2) == 1
+  })
+}
+
+test "an ad that didn't appear goes back to the total, once" {
+  with_server(() => {
+    add_campaign("spring", Plan { ..late_plan(), total: 2 })
+    (shown, missed) = (ask("ann"), ask("bo"))
+    for _ in 0..2 {
+      expect settle(shown, true).text_at("status") == "confirmed"
+      expect settle(missed, false).text_at("status") == "missed"
+    }
+
+    expect settle(shown, false).text_at("error") == "already_settled"
+    expect settle(missed, true).text_at("error") == "already_settled"
+    expect count_served(3) == 1
+    expect ad_server().put("/impressions/other/outcome", `{"appeared":true}`).status() == 404
+  })
+}
+
+test "an impression expires even if the server was down, and can't be confirmed afterward" {
+  with_server(() => {
+    add_campaign("spring", Plan { ..late_plan(), total: 1 })
+    forgotten = ask("ann")
+    kill()
+    move_clock(6m)
+    start([])
+    wait(3s)
+    expect count_served(2) == 1
+    expect settle(forgotten, true).text_at("error") == "expired"
+
+    move_clock(-6m)
+    expect settle(forgotten, true).text_at("error") == "expired"
+  })
+}
+
+test "of two opposite outcomes at once, only one is recorded" {
+  with_server(() => {
+    add_campaign("spring", Plan { ..late_plan(), total: 1 })
+    served = ask("ann")
+    statuses = simulate(only: [], () => tasks.map_index(2, i => settle(served, i == 0).status()))
+    expect statuses.sorted() == [200, 409]
+    expect count_served(2) == if statuses[0] == 200 { 0 } else { 1 }
   })
 }

@@ -1,6 +1,7 @@
 // Records impressions, and keeps the counts of them in step.
+import error
 import ./choice { Pick }
-import ./state { Impression, State }
+import ./state { Impression, State, Status }
 
 // Records a pending impression of the ad that was picked.
 pub fn reserve(edit state: State, id: Str, pick: Pick, viewer: Str, now: Moment) -> Impression {
@@ -13,6 +14,7 @@ pub fn reserve(edit state: State, id: Str, pick: Pick, viewer: Str, now: Moment)
     ad: campaign.plan.ads[pick.position],
     position: pick.position,
     served_at: now,
+    closes_at: now + Duration.from_seconds(campaign.plan.confirm_within_seconds),
     status: :pending,
   }
 
@@ -20,4 +22,46 @@ pub fn reserve(edit state: State, id: Str, pick: Pick, viewer: Str, now: Moment)
   state.campaigns.put(pick.campaign, campaign)
   state.impressions.insert(id, impression)
   impression
+}
+
+// Records whether the ad appeared. Saying the same thing again changes nothing.
+pub fn record_outcome(edit state: State, id: Str, appeared: Bool, now: Moment) -> Impression {
+  impression = error.found(state.impressions.get(id))
+  outcome: Status = if appeared { :confirmed } else { :missed }
+  if impression.status == outcome { return impression }
+  if impression.status is :confirmed | :missed {
+    fail error.conflict("The opposite outcome was already recorded.", code: "already_settled")
+  }
+
+  // The job that expires impressions may be running late.
+  if impression.status is :expired or now >= impression.closes_at {
+    fail error.conflict("The time to confirm this impression has passed.", code: "expired")
+  }
+
+  // If the clock was set back, the ad still didn't appear before it was served.
+  close(edit state, id, impression, outcome, max(now, impression.served_at))
+}
+
+// Gives up on a pending impression whose time has passed.
+pub fn expire(edit state: State, id: Str) {
+  impression = state.impressions.get(id) else panic("an impression that's due exists")
+  _ = close(edit state, id, impression, :expired, impression.closes_at)
+}
+
+fn close(
+  edit state: State,
+  id: Str,
+  pending: Impression,
+  status: Status,
+  at: Moment,
+) -> Impression {
+  require pending.status is :pending and status is not :pending
+
+  var campaign = state.campaigns.get(pending.campaign) else panic("a campaign is never removed")
+  campaign.tally.close_one(status)
+  state.campaigns.put(pending.campaign, campaign)
+
+  closed = Impression { ..pending, status, closes_at: at }
+  state.impressions.put(id, closed)
+  closed
 }

@@ -16,8 +16,9 @@ test "only planners can see or change what's planned" {
   })
 }
 
-test "asking for an ad takes a token" {
+test "asking for an ad or confirming one takes a token" {
   with_server(() => {
     expect anonymous().post("/impressions", `{"viewer":"ann"}`).status() == 401
+    expect anonymous().put("/impressions/1/outcome", `{"appeared":true}`).status() == 401
   })
 }

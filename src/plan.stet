@@ -14,6 +14,9 @@ expect is_name("spring_sale-2") and not is_name(each("", "Spring", "a/b", "a".re
 // A number of impressions.
 pub type Count = Int where 1 <= it <= 1_000_000_000_000
 
+// A length of time, up to ten years.
+pub type Seconds = Int where 1 <= it <= 315_360_000
+
 pub type Ads = List<Name> where 1 <= it.size <= 100, "must list 1 to 100 ads"
 
 pub type Weight = Int where 0 <= it <= 1_000_000_000
@@ -29,6 +32,7 @@ pub data Plan {
   ends: Moment,  // the first moment after the run
   pattern: Pattern = even_pattern,
   ads: Ads,
+  confirm_within_seconds: Seconds = 300,
 }
 
 pub Plan is Json

@@ -5,7 +5,7 @@ part of state
 pub State is saved_state.Stored {
   fn rules(before: State, after: State, edit tx: Tx) {
     // A new table won't compile until it's listed here.
-    State { campaigns, impressions: _ } = after
+    State { campaigns, impressions } = after
 
     none_removed = campaigns.all_changes(before.campaigns, (_, _, campaign) => campaign is not none)
     kept_campaigns = tx.keeps_rule("a campaign is never removed", none_removed)
@@ -23,6 +23,17 @@ pub State is saved_state.Stored {
       and campaigns_count(before, after, :pending, tally => tally.pending)
     kept_tallies = tx.keeps_rule("a campaign's tally counts its impressions", tallies_match)
     proved require kept_tallies
+
+    settled_once = impressions.all_changes(before.impressions, (_, old_row, new_row) => {
+      impression = new_row else return false
+      was = old_row else return impression.status is :pending
+      was.status is :pending
+        and impression
+          == Impression { ..was, status: impression.status, closes_at: impression.closes_at }
+    })
+
+    kept_outcomes = tx.keeps_rule("an impression is settled once, and then kept", settled_once)
+    proved require kept_outcomes
   }
 }
 

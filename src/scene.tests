@@ -44,3 +44,8 @@ pub fn count_served(viewers: Size) -> Int {
   expect statuses.all(status => status is 201 | 204)
   statuses.count(status => status == 201)
 }
+
+pub fn settle(served: Reply, appeared: Bool) -> Reply {
+  body = json.object().put("appeared", appeared).finish()
+  ad_server().put("/impressions/{served.text_at("id")}/outcome", body)
+}

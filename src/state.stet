@@ -10,6 +10,11 @@ pub data Tally { confirmed: Size = 0, pending: Size = 0 }
 
 pub fn Tally.taken(self) -> Size { @confirmed + @pending }
 
+pub fn Tally.close_one(edit self, status: Status) {
+  @pending -= 1
+  if status is :confirmed { @confirmed += 1 }
+}
+
 pub data Campaign { plan: Plan, tally: Tally = Tally {} }
 
 pub data CampaignIndexes { ends: store.Index<Moment> }
@@ -29,7 +34,17 @@ pub data Impression {
   ad: Text,
   position: Size,  // of the ad in its campaign's list
   served_at: Moment,
+  // When it stopped being pending, or else when it will expire. The ad can't appear after this.
+  closes_at: Moment,
   status: Status,
+}
+
+pub data ImpressionIndexes { expires: store.Due }
+
+pub ImpressionIndexes is store.Indexes<Text, Impression> {
+  fn add_keys(edit self, _id: Text, impression: Impression) {
+    if impression.status is :pending { @expires.add(impression.closes_at) }
+  }
 }
 
 // The tables that grow with traffic are on disk.
@@ -37,7 +52,7 @@ pub type State {
   // By name.
   pub campaigns: store.Table<Text, Campaign, store.InMemory, CampaignIndexes> = store.Table(),
   // By id.
-  pub impressions: store.Table<Text, Impression, store.OnDisk> = store.Table(),
+  pub impressions: store.Table<Text, Impression, store.OnDisk, ImpressionIndexes> = store.Table(),
 }
 
 pub State is store.Tables

@@ -50,3 +50,16 @@ test "a campaign's tally counts its impressions" {
 
   expect rule == "a campaign's tally counts its impressions"
 }
+
+test "an impression is settled once, and then kept" {
+  var confirmed = one_pending()
+  impression = ledger.record_outcome(edit confirmed, "1", true, opening)
+  is_removed = each(true, false)
+  rule = rule_against(confirmed, state => {
+    state.impressions.put("1", Impression { ..impression, status: :missed })
+    if is_removed { state.impressions.remove("1") }
+    _ = state.campaigns.update("spring", campaign => { campaign.tally = Tally {} })
+  })
+
+  expect rule == "an impression is settled once, and then kept"
+}
