@@ -8,7 +8,25 @@ pub data Pick { campaign: Text, position: Size }
 data Contender { name: Text, standing: Standing, ends: Moment }
 
 pub fn choose(state: State, now: Moment) -> Pick? {
-  Pick { campaign: (try ranked_contenders(state, now).first()).name, position: 0 }
+  for contender in ranked_contenders(state, now) {
+    if offer(state, contender.name, now) is :ad(position) {
+      return Pick { campaign: contender.name, position }
+    }
+  }
+
+  none
+}
+
+// What kept a campaign from a request that it wanted.
+pub type Obstacle = | hourly_ceiling
+
+type Offer = ad(Size) | blocked(Obstacle)
+
+// Returns the ad that a campaign would show, or the first limit that stops it.
+fn offer(state: State, name: Str, now: Moment) -> Offer {
+  plan = (state.campaigns.get(name) else panic("a contender exists")).plan
+  if state.served_in_hour(name, now) >= plan.hourly_ceiling { return :blocked(:hourly_ceiling) }
+  :ad(0)
 }
 
 // Returns the campaigns that want an impression now, with the furthest behind first.

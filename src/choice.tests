@@ -1,6 +1,8 @@
-import server/scenarios { move_clock }
+import server/scenarios { move_clock, wait }
 import ./plan { Pattern, Plan }
-import ./scene { add_campaign, ask, count_served, late_plan, opening, with_server }
+import ./scene {
+  add_campaign, ask, count_served, late_plan, opening, put_plan, settle, with_server,
+}
 
 with scenarios
 
@@ -49,5 +51,44 @@ test "a campaign doesn't catch up in an hour with no weight" {
     expect count_served(3) == 0
     move_clock(1h)
     expect count_served(3) == 3
+  })
+}
+
+test "catching up stops at the ceiling in each hour, even one that the clock goes back to" {
+  with_server(() => {
+    add_campaign("spring", Plan { ..late_plan(), hourly_ceiling: 3 })
+    expect count_served(5) == 3
+    move_clock(5h)
+    expect count_served(5) == 3
+    move_clock(-5h)
+    expect count_served(5) == 0
+  })
+}
+
+test "a missed ad frees its place in its own hour, and an expired one doesn't" {
+  with_server(() => {
+    add_campaign("spring", Plan { ..late_plan(), hourly_ceiling: 1 })
+    move_clock(59m)
+    expect settle(ask("ann"), false).status() == 200
+    last_of_hour = ask("ann")
+
+    move_clock(2m)
+    expect count_served(2) == 1
+    expect settle(last_of_hour, false).status() == 200
+    expect count_served(2) == 0
+
+    move_clock(6m)
+    wait(3s)
+    expect count_served(2) == 0
+  })
+}
+
+test "a ceiling that's lowered applies at once, and the next campaign gets the request" {
+  with_server(() => {
+    add_campaign("large", late_plan())
+    add_campaign("small", Plan { ..late_plan(), total: 2 })
+    expect count_served(3) == 3
+    expect put_plan("large", Plan { ..late_plan(), hourly_ceiling: 1 }).status() == 200
+    expect ask("ann").text_at("campaign") == "small"
   })
 }

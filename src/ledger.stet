@@ -1,7 +1,7 @@
 // Records impressions, and keeps the counts of them in step.
 import error
 import ./choice { Pick }
-import ./state { Impression, State, Status }
+import ./state { Impression, State, Status, hour_of }
 
 // Records a pending impression of the ad that was picked.
 pub fn reserve(edit state: State, id: Str, pick: Pick, viewer: Str, now: Moment) -> Impression {
@@ -20,6 +20,7 @@ pub fn reserve(edit state: State, id: Str, pick: Pick, viewer: Str, now: Moment)
 
   campaign.tally.pending += 1
   state.campaigns.put(pick.campaign, campaign)
+  state.hours.put((pick.campaign, hour_of(now)), state.served_in_hour(pick.campaign, now) + 1)
   state.impressions.insert(id, impression)
   impression
 }
@@ -60,6 +61,12 @@ fn close(
   var campaign = state.campaigns.get(pending.campaign) else panic("a campaign is never removed")
   campaign.tally.close_one(status)
   state.campaigns.put(pending.campaign, campaign)
+
+  // An expired impression may have appeared, so it keeps its place in its hour.
+  if status is :missed {
+    served = state.served_in_hour(pending.campaign, pending.served_at)
+    state.hours.put((pending.campaign, hour_of(pending.served_at)), served - 1)
+  }
 
   closed = Impression { ..pending, status, closes_at: at }
   state.impressions.put(id, closed)

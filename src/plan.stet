@@ -31,6 +31,7 @@ pub data Plan {
   starts: Moment,
   ends: Moment,  // the first moment after the run
   pattern: Pattern = even_pattern,
+  hourly_ceiling: Count,
   ads: Ads,
   confirm_within_seconds: Seconds = 300,
 }

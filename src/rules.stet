@@ -5,7 +5,7 @@ part of state
 pub State is saved_state.Stored {
   fn rules(before: State, after: State, edit tx: Tx) {
     // A new table won't compile until it's listed here.
-    State { campaigns, impressions } = after
+    State { campaigns, impressions, hours } = after
 
     none_removed = campaigns.all_changes(before.campaigns, (_, _, campaign) => campaign is not none)
     kept_campaigns = tx.keeps_rule("a campaign is never removed", none_removed)
@@ -34,6 +34,28 @@ pub State is saved_state.Stored {
 
     kept_outcomes = tx.keeps_rule("an impression is settled once, and then kept", settled_once)
     proved require kept_outcomes
+
+    hours_match = impressions.totals_match(
+      before.impressions,
+      key: impression => (impression.campaign, hour_of(impression.served_at)),
+      amount: impression => if impression.status is :missed { 0 } else { 1 },
+      totals: hours,
+      totals_before: before.hours,
+      total: served => served,
+    )
+
+    kept_hours = tx.keeps_rule("an hour's count matches its impressions", hours_match)
+    proved require kept_hours
+
+    // A planner may lower a ceiling below what this hour has had, so only a rise is limited.
+    within_ceiling = hours.all_changes(before.hours, ((name, _), old_count, new_count) => {
+      served = new_count else 0
+      served <= (old_count else 0)
+        or (campaigns.get(name) is some(campaign) and served <= campaign.plan.hourly_ceiling)
+    })
+
+    kept_ceiling = tx.keeps_rule("no hour goes over its ceiling", within_ceiling)
+    proved require kept_ceiling
   }
 }
 

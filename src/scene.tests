@@ -25,7 +25,7 @@ pub fn ad_server() -> TestClient {
 
 // A plan that's nine tenths through its run when a scene opens, so it has a lot to catch up on.
 pub fn late_plan() -> Plan {
-  Plan { total: 1000, starts: opening - 90h, ends: opening + 10h, ads: ["a"] }
+  Plan { total: 1000, starts: opening - 90h, ends: opening + 10h, hourly_ceiling: 1000, ads: ["a"] }
 }
 
 pub fn put_plan(name: Str, plan: Plan) -> Reply {

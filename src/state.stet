@@ -53,8 +53,22 @@ pub type State {
   pub campaigns: store.Table<Text, Campaign, store.InMemory, CampaignIndexes> = store.Table(),
   // By id.
   pub impressions: store.Table<Text, Impression, store.OnDisk, ImpressionIndexes> = store.Table(),
+  // The impressions that may have appeared, by campaign and the clock hour that they were served
+  // in.
+  pub hours: store.Table<(Text, Int), Size, store.OnDisk> = store.Table(),
 }
 
 pub State is store.Tables
 
 pub const database = saved_state.Database<State>.new()
+
+// Numbers the clock hours from the start of 1970.
+pub fn hour_of(time: Moment) -> Int {
+  claim result * 3600 <= time.seconds() < (result + 1) * 3600
+
+  time.seconds().floor_div(3600)
+}
+
+pub fn State.served_in_hour(self, campaign: Str, time: Moment) -> Size {
+  @hours.get((campaign, hour_of(time))) else 0
+}

@@ -25,6 +25,7 @@ fn State.force_second(edit self, position: Size = 0) {
   ad = (@campaigns.get("spring") else panic("there's a campaign")).plan.ads[position]
   @impressions.insert("2", Impression { ..first, ad, position, status: :pending })
   _ = @campaigns.update("spring", campaign => { campaign.tally.pending += 1 })
+  @hours.put(("spring", hour_of(opening)), 2)
 }
 
 test "a change that breaks no rule is allowed" {
@@ -62,4 +63,14 @@ test "an impression is settled once, and then kept" {
   })
 
   expect rule == "an impression is settled once, and then kept"
+}
+
+test "an hour's count matches its impressions" {
+  rule = rule_against(one_pending(), state => state.hours.remove(("spring", hour_of(opening))))
+  expect rule == "an hour's count matches its impressions"
+}
+
+test "no hour goes over its ceiling" {
+  full = one_pending(Plan { ..late_plan(), hourly_ceiling: 1 })
+  expect rule_against(full, state => state.force_second()) == "no hour goes over its ceiling"
 }
