@@ -26,3 +26,5 @@ The spec is silent on these. Each says what the service does today.
 6. The eligible campaign that's furthest behind gets the request, and none runs ahead of its pace.
 
 ## Other rules
+- A viewer's place in a story is kept for each campaign, so a rerun starts from the first chapter.
+- A rotation starts each viewer at its first ad, and doesn't wait for confirmations.

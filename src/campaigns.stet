@@ -4,6 +4,7 @@ import server/http { Request, Response, Staff }
 import server/verbs { Verbs }
 import ./pace
 import ./plan { Name, Plan }
+import ./sequence
 import ./state { Campaign, State, database }
 
 pub fn add_routes(edit router: http.Router<Text>) {
@@ -37,6 +38,30 @@ pub fn save_plan(edit state: State, name: Name, plan: Plan) {
     )
   }
 
+  if campaign.tally.taken() > 0 and not plan.keeps_order_of(campaign.plan) {
+    fail error.conflict(
+      "Viewers have already begun these ads in their order.",
+      code: "order_is_fixed",
+    )
+  }
+
+  if clashes_with_another(state, name, plan) {
+    fail error.conflict(
+      "One campaign would show another's chapter out of order.",
+      code: "spoils_story",
+    )
+  }
+
   campaign.plan = plan
   state.campaigns.put(name, campaign)
+}
+
+fn clashes_with_another(state: State, name: Name, plan: Plan) -> Bool {
+  for row in state.campaigns.all_by(it => it.ends).after(plan.starts) {
+    if row.key() == name { continue }
+    other = row.value().plan
+    if sequence.spoils(other, story: plan) or sequence.spoils(plan, story: other) { return true }
+  }
+
+  false
 }

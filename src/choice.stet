@@ -1,5 +1,6 @@
 // Chooses what to show a viewer. Nothing here changes the state.
 import ./pace { Standing }
+import ./sequence
 import ./state { Campaign, State }
 
 // An ad, by its position in its campaign's list.
@@ -7,9 +8,9 @@ pub data Pick { campaign: Text, position: Size }
 
 data Contender { name: Text, standing: Standing, ends: Moment }
 
-pub fn choose(state: State, now: Moment) -> Pick? {
+pub fn choose(state: State, viewer: Str, now: Moment) -> Pick? {
   for contender in ranked_contenders(state, now) {
-    if offer(state, contender.name, now) is :ad(position) {
+    if offer(state, contender.name, viewer, now) is :ad(position) {
       return Pick { campaign: contender.name, position }
     }
   }
@@ -18,15 +19,19 @@ pub fn choose(state: State, now: Moment) -> Pick? {
 }
 
 // What kept a campaign from a request that it wanted.
-pub type Obstacle = | hourly_ceiling
+pub type Obstacle = hourly_ceiling | unconfirmed_chapter | story_finished
 
 type Offer = ad(Size) | blocked(Obstacle)
 
 // Returns the ad that a campaign would show, or the first limit that stops it.
-fn offer(state: State, name: Str, now: Moment) -> Offer {
+fn offer(state: State, name: Str, viewer: Str, now: Moment) -> Offer {
   plan = (state.campaigns.get(name) else panic("a contender exists")).plan
   if state.served_in_hour(name, now) >= plan.hourly_ceiling { return :blocked(:hourly_ceiling) }
-  :ad(0)
+
+  progress = state.progress_of(viewer, name)
+  if not plan.order.is_story { return :ad(sequence.turns(plan, progress)[0]) }
+  if progress.tally.pending > 0 { return :blocked(:unconfirmed_chapter) }
+  :ad(sequence.next_chapter(plan, progress) else return :blocked(:story_finished))
 }
 
 // Returns the campaigns that want an impression now, with the furthest behind first.

@@ -23,6 +23,7 @@ data ImpressionView is Json {
   id: Text,
   campaign: Text,
   ad: Text,
+  chapter: Int?,  // counted from 1
   status: Status,
   confirm_by: Moment?,
 }
@@ -32,6 +33,7 @@ fn view(id: Str, impression: Impression) -> ImpressionView {
     id,
     campaign: impression.campaign,
     ad: impression.ad,
+    chapter: if impression.is_chapter { impression.position + 1 } else { none },
     status: impression.status,
     confirm_by: if impression.status is :pending { impression.closes_at } else { none },
   }
@@ -40,7 +42,7 @@ fn view(id: Str, impression: Impression) -> ImpressionView {
 // Choosing and reserving are one change, so two requests can't both take the last of anything.
 fn serve_ad(caller: SignedIn<Text>, request: Request, question: Question) -> Response {
   database.write(request, caller, (state, tx) => {
-    pick = choice.choose(state, tx.now) else return http.empty(204)
+    pick = choice.choose(state, question.viewer, tx.now) else return http.empty(204)
     id = tx.new_id()
     http.json_of(201, view(id, ledger.reserve(edit state, id, pick, question.viewer, tx.now)))
   })

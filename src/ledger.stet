@@ -13,10 +13,16 @@ pub fn reserve(edit state: State, id: Str, pick: Pick, viewer: Str, now: Moment)
     viewer,
     ad: campaign.plan.ads[pick.position],
     position: pick.position,
+    is_chapter: campaign.plan.order.is_story,
     served_at: now,
     closes_at: now + Duration.from_seconds(campaign.plan.confirm_within_seconds),
     status: :pending,
   }
+
+  var progress = state.progress_of(viewer, pick.campaign)
+  progress.tally.pending += 1
+  progress.next_turn = pick.position + 1
+  state.progress.put((viewer, pick.campaign), progress)
 
   campaign.tally.pending += 1
   state.campaigns.put(pick.campaign, campaign)
@@ -61,6 +67,10 @@ fn close(
   var campaign = state.campaigns.get(pending.campaign) else panic("a campaign is never removed")
   campaign.tally.close_one(status)
   state.campaigns.put(pending.campaign, campaign)
+
+  var progress = state.progress_of(pending.viewer, pending.campaign)
+  progress.tally.close_one(status)
+  state.progress.put((pending.viewer, pending.campaign), progress)
 
   // An expired impression may have appeared, so it keeps its place in its hour.
   if status is :missed {

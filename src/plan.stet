@@ -26,6 +26,13 @@ pub type Pattern = List<Weight> where it.size == 24 or it.size == 168, "must hav
 
 pub const even_pattern: Pattern = List.filled(24, 1)
 
+// A rotation's ads take turns. A story's are chapters, and each waits for the one before it.
+pub table Order | is_story: Bool {
+  rotation      | false
+  story         | true
+  looping_story | true
+}
+
 pub data Plan {
   total: Count,
   starts: Moment,
@@ -33,7 +40,13 @@ pub data Plan {
   pattern: Pattern = even_pattern,
   hourly_ceiling: Count,
   ads: Ads,
+  order: Order,
   confirm_within_seconds: Seconds = 300,
 }
 
 pub Plan is Json
+
+// Returns whether a viewer's progress means the same under both plans.
+pub fn Plan.keeps_order_of(self, earlier: Plan) -> Bool {
+  @order == earlier.order and (not @order.is_story or @ads == earlier.ads)
+}

@@ -5,7 +5,7 @@ part of state
 pub State is saved_state.Stored {
   fn rules(before: State, after: State, edit tx: Tx) {
     // A new table won't compile until it's listed here.
-    State { campaigns, impressions, hours } = after
+    State { campaigns, impressions, hours, progress } = after
 
     none_removed = campaigns.all_changes(before.campaigns, (_, _, campaign) => campaign is not none)
     kept_campaigns = tx.keeps_rule("a campaign is never removed", none_removed)
@@ -56,6 +56,36 @@ pub State is saved_state.Stored {
 
     kept_ceiling = tx.keeps_rule("no hour goes over its ceiling", within_ceiling)
     proved require kept_ceiling
+
+    progress_matches = progress_counts(before, after, :confirmed, tally => tally.confirmed)
+      and progress_counts(before, after, :pending, tally => tally.pending)
+    kept_progress = tx.keeps_rule("a viewer's progress counts their impressions", progress_matches)
+    proved require kept_progress
+
+    in_order = impressions.all_changes(before.impressions, (_, old_row, new_row) => {
+      (none, some(impression)) = (old_row, new_row) else return true
+      plan = (campaigns.get(impression.campaign) else return false).plan
+      tally = (progress.get((impression.viewer, impression.campaign)) else return false).tally
+      plan.ads.get(impression.position) == impression.ad and match plan.order {
+        :rotation => true
+        :story => tally.pending == 1 and impression.position == tally.confirmed
+        :looping_story =>
+          tally.pending == 1 and impression.position == tally.confirmed % plan.ads.size
+      }
+    })
+
+    kept_order = tx.keeps_rule("a chapter follows the last one that was confirmed", in_order)
+    proved require kept_order
+
+    same_story = campaigns.all_changes(before.campaigns, (_, old_row, new_row) => {
+      (some(was), some(campaign)) = (old_row, new_row) else return true
+      was.tally == Tally {}
+        or (was.plan.order == campaign.plan.order
+          and (was.plan.order is :rotation or was.plan.ads == campaign.plan.ads))
+    })
+
+    kept_story = tx.keeps_rule("a story that has begun isn't rewritten", same_story)
+    proved require kept_story
   }
 }
 
@@ -73,5 +103,22 @@ inline fn campaigns_count(
     totals: after.campaigns,
     totals_before: before.campaigns,
     total: campaign => counter(campaign.tally),
+  )
+}
+
+// The same, for each viewer of each campaign.
+inline fn progress_counts(
+  before: State,
+  after: State,
+  status: Status,
+  counter: fn(Tally) -> Int,
+) -> Bool {
+  after.impressions.totals_match(
+    before.impressions,
+    key: impression => (impression.viewer, impression.campaign),
+    amount: impression => if impression.status == status { 1 } else { 0 },
+    totals: after.progress,
+    totals_before: before.progress,
+    total: progress => counter(progress.tally),
   )
 }

@@ -25,7 +25,14 @@ pub fn ad_server() -> TestClient {
 
 // A plan that's nine tenths through its run when a scene opens, so it has a lot to catch up on.
 pub fn late_plan() -> Plan {
-  Plan { total: 1000, starts: opening - 90h, ends: opening + 10h, hourly_ceiling: 1000, ads: ["a"] }
+  Plan {
+    total: 1000,
+    starts: opening - 90h,
+    ends: opening + 10h,
+    hourly_ceiling: 1000,
+    ads: ["a"],
+    order: :rotation,
+  }
 }
 
 pub fn put_plan(name: Str, plan: Plan) -> Reply {
@@ -48,4 +55,15 @@ pub fn count_served(viewers: Size) -> Int {
 pub fn settle(served: Reply, appeared: Bool) -> Reply {
   body = json.object().put("appeared", appeared).finish()
   ad_server().put("/impressions/{served.text_at("id")}/outcome", body)
+}
+
+// Asks for one viewer several times, and confirms each ad. Returns the ads, with "-" for none.
+pub fn watch(viewer: Str, times: Size) -> Text {
+  var ads = List<Text>()
+  for _ in 0..times {
+    served = ask(viewer)
+    ads.push(if served.status() == 204 { "-" } else { settle(served, true).text_at("ad") })
+  }
+
+  ads.join(" ")
 }

@@ -33,6 +33,7 @@ pub data Impression {
   viewer: Text,
   ad: Text,
   position: Size,  // of the ad in its campaign's list
+  is_chapter: Bool,
   served_at: Moment,
   // When it stopped being pending, or else when it will expire. The ad can't appear after this.
   closes_at: Moment,
@@ -47,6 +48,9 @@ pub ImpressionIndexes is store.Indexes<Text, Impression> {
   }
 }
 
+// How far one viewer has come in one campaign. Only a rotation uses `next_turn`.
+pub data Progress { tally: Tally = Tally {}, next_turn: Size = 0 }
+
 // The tables that grow with traffic are on disk.
 pub type State {
   // By name.
@@ -56,6 +60,8 @@ pub type State {
   // The impressions that may have appeared, by campaign and the clock hour that they were served
   // in.
   pub hours: store.Table<(Text, Int), Size, store.OnDisk> = store.Table(),
+  // By viewer and campaign.
+  pub progress: store.Table<(Text, Text), Progress, store.OnDisk> = store.Table(),
 }
 
 pub State is store.Tables
@@ -71,4 +77,8 @@ pub fn hour_of(time: Moment) -> Int {
 
 pub fn State.served_in_hour(self, campaign: Str, time: Moment) -> Size {
   @hours.get((campaign, hour_of(time))) else 0
+}
+
+pub fn State.progress_of(self, viewer: Str, campaign: Str) -> Progress {
+  @progress.get((viewer, campaign)) else Progress {}
 }

@@ -25,6 +25,7 @@ fn State.force_second(edit self, position: Size = 0) {
   ad = (@campaigns.get("spring") else panic("there's a campaign")).plan.ads[position]
   @impressions.insert("2", Impression { ..first, ad, position, status: :pending })
   _ = @campaigns.update("spring", campaign => { campaign.tally.pending += 1 })
+  _ = @progress.update(("ann", "spring"), progress => { progress.tally.pending += 1 })
   @hours.put(("spring", hour_of(opening)), 2)
 }
 
@@ -73,4 +74,34 @@ test "an hour's count matches its impressions" {
 test "no hour goes over its ceiling" {
   full = one_pending(Plan { ..late_plan(), hourly_ceiling: 1 })
   expect rule_against(full, state => state.force_second()) == "no hour goes over its ceiling"
+}
+
+test "a viewer's progress counts their impressions" {
+  tally = each(Tally {}, Tally { confirmed: 1, pending: 1 })
+  rule =
+    rule_against(one_pending(), state => state.progress.put(("ann", "spring"), Progress { tally }))
+  expect rule == "a viewer's progress counts their impressions"
+}
+
+test "a chapter follows the last one that was confirmed" {
+  var begun =
+    one_pending(Plan { ..late_plan(), order: each(:story, :looping_story), ads: ["a", "b", "c"] })
+  is_confirmed = each(true, false)
+  if is_confirmed { _ = ledger.record_outcome(edit begun, "1", true, opening) }
+
+  position = each(0..3)
+  rule = rule_against(begun, state => state.force_second(position))
+  if is_confirmed and position == 1 {
+    expect rule is none
+  } else {
+    expect rule == "a chapter follows the last one that was confirmed"
+  }
+}
+
+test "a story that has begun isn't rewritten" {
+  rule = rule_against(one_pending(Plan { ..late_plan(), order: :story }), state => {
+    _ = state.campaigns.update("spring", campaign => { campaign.plan.ads = ["z", "a"] })
+  })
+
+  expect rule == "a story that has begun isn't rewritten"
 }

@@ -1,0 +1,80 @@
+import tasks
+import server/scenarios { move_clock, power_loss, start, wait }
+import ./plan { Order }
+import ./scene { add_campaign, ask, late_plan, opening, put_plan, settle, watch, with_server }
+
+with scenarios
+
+fn three_ads(order: Order) -> Plan { Plan { ..late_plan(), order, ads: ["a", "b", "c"] } }
+
+test "each viewer gets the ads in order, and a plain story only once" {
+  (order, expected) =
+    each((Order.story, "a b c - -"), (:looping_story, "a b c a b"), (:rotation, "a b c a b"))
+  with_server(() => {
+    add_campaign("spring", three_ads(order))
+    expect watch("ann", 5) == expected
+    expect watch("bo", 2) == "a b"
+  })
+}
+
+test "a story waits for its pending chapter, and repeats one that wasn't confirmed" {
+  with_server(() => {
+    add_campaign("spring", three_ads(:story))
+    missed = ask("ann")
+    expect missed.int_at("chapter") == 1 and ask("ann").status() == 204
+    expect settle(missed, false).status() == 200
+
+    forgotten = ask("ann")
+    expect forgotten.int_at("chapter") == 1
+    move_clock(6m)
+    wait(3s)
+    expect settle(forgotten, true).status() == 409
+
+    shown = ask("ann")
+    expect shown.int_at("chapter") == 1
+    for _ in 0..2 { expect settle(shown, true).status() == 200 }
+    power_loss()
+    start([])
+    expect ask("ann").int_at("chapter") == 2
+  })
+}
+
+test "two slots on one page don't get two chapters" {
+  with_server(() => {
+    add_campaign("spring", three_ads(:story))
+    statuses = simulate(only: [], () => tasks.map_index(2, _ => ask("ann").status()))
+    expect statuses.sorted() == [201, 204]
+  })
+}
+
+test "a story can be rewritten only until it has begun" {
+  with_server(() => {
+    add_campaign("spring", three_ads(:rotation))
+    expect put_plan("spring", three_ads(:story)).status() == 200
+    expect watch("ann", 1) == "a"
+    for plan in [three_ads(:rotation), Plan { ..three_ads(:story), ads: ["c", "b", "a"] }] {
+      expect put_plan("spring", plan).text_at("error") == "order_is_fixed"
+    }
+  })
+}
+
+test "a rotation's ads can be replaced as it runs, but it can't become a story" {
+  with_server(() => {
+    add_campaign("spring", three_ads(:rotation))
+    expect watch("ann", 2) == "a b"
+    expect put_plan("spring", three_ads(:story)).text_at("error") == "order_is_fixed"
+    expect put_plan("spring", Plan { ..late_plan(), ads: ["z"] }).status() == 200
+    expect watch("ann", 2) == "z z"
+  })
+}
+
+test "another campaign can't give away a later chapter, whichever is planned first" {
+  spoiler = Plan { ..late_plan(), order: each(Order.all), ads: ["a", "c"] }
+  (first, second) = each((three_ads(:story), spoiler), (spoiler, three_ads(:story)))
+  with_server(() => {
+    add_campaign("first", first)
+    expect put_plan("second", second).text_at("error") == "spoils_story"
+    add_campaign("rerun", first)
+    add_campaign("afterward", Plan { ..second, starts: first.ends, ends: opening + 99h })
+  })
+}
