@@ -28,3 +28,7 @@ The spec is silent on these. Each says what the service does today.
 ## Other rules
 - A viewer's place in a story is kept for each campaign, so a rerun starts from the first chapter.
 - A rotation starts each viewer at its first ad, and doesn't wait for confirmations.
+- An impression counts toward a viewer's limit from when it's served until a whole period after it's
+  confirmed or expires, since the ad may have appeared at any time in between.
+- A limit or a ceiling that's added or lowered counts what has already been served, and takes none of
+  it back.

@@ -2,6 +2,7 @@
 import ./pace { Standing }
 import ./sequence
 import ./state { Campaign, State }
+import ./exposure
 
 // An ad, by its position in its campaign's list.
 pub data Pick { campaign: Text, position: Size }
@@ -19,7 +20,7 @@ pub fn choose(state: State, viewer: Str, now: Moment) -> Pick? {
 }
 
 // What kept a campaign from a request that it wanted.
-pub type Obstacle = hourly_ceiling | unconfirmed_chapter | story_finished
+pub type Obstacle = hourly_ceiling | unconfirmed_chapter | story_finished | viewer_limit
 
 type Offer = ad(Size) | blocked(Obstacle)
 
@@ -29,9 +30,18 @@ fn offer(state: State, name: Str, viewer: Str, now: Moment) -> Offer {
   if state.served_in_hour(name, now) >= plan.hourly_ceiling { return :blocked(:hourly_ceiling) }
 
   progress = state.progress_of(viewer, name)
-  if not plan.order.is_story { return :ad(sequence.turns(plan, progress)[0]) }
-  if progress.tally.pending > 0 { return :blocked(:unconfirmed_chapter) }
-  :ad(sequence.next_chapter(plan, progress) else return :blocked(:story_finished))
+  positions: List<Size> = if plan.order.is_story {
+    if progress.tally.pending > 0 { return :blocked(:unconfirmed_chapter) }
+    [sequence.next_chapter(plan, progress) else return :blocked(:story_finished)]
+  } else {
+    sequence.turns(plan, progress)
+  }
+
+  if exposure.campaign_usage(state, viewer, name, plan.viewer_limits, now) is not :has_room {
+    return :blocked(:viewer_limit)
+  }
+
+  :ad(positions[0])
 }
 
 // Returns the campaigns that want an impression now, with the furthest behind first.

@@ -17,6 +17,13 @@ pub type Count = Int where 1 <= it <= 1_000_000_000_000
 // A length of time, up to ten years.
 pub type Seconds = Int where 1 <= it <= 315_360_000
 
+pub type Repeats = Int where 1 <= it <= 1000
+
+// The most that one viewer may get in any period of this length.
+pub data Limit { impressions: Repeats, per_seconds: Seconds }
+
+pub type Limits = List<Limit> where it.size <= 5, "can't list more than 5 limits"
+
 pub type Ads = List<Name> where 1 <= it.size <= 100, "must list 1 to 100 ads"
 
 pub type Weight = Int where 0 <= it <= 1_000_000_000
@@ -39,6 +46,7 @@ pub data Plan {
   ends: Moment,  // the first moment after the run
   pattern: Pattern = even_pattern,
   hourly_ceiling: Count,
+  viewer_limits: Limits,  // on all of its ads together
   ads: Ads,
   order: Order,
   confirm_within_seconds: Seconds = 300,

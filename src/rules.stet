@@ -86,6 +86,16 @@ pub State is saved_state.Stored {
 
     kept_story = tx.keeps_rule("a story that has begun isn't rewritten", same_story)
     proved require kept_story
+
+    // This one isn't proved, since a proof can't see into the index of a table on disk.
+    within_limits = impressions.all_changes(before.impressions, (_, old_row, new_row) => {
+      (none, some(impression)) = (old_row, new_row) else return true
+      limits = (campaigns.get(impression.campaign) else return false).plan.viewer_limits
+      exposure.campaign_usage(after, impression.viewer, impression.campaign, limits, tx.now)
+        is not :exceeded
+    })
+
+    tx.guard_rule("a viewer's limits are never exceeded", within_limits)
   }
 }
 

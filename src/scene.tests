@@ -30,6 +30,7 @@ pub fn late_plan() -> Plan {
     starts: opening - 90h,
     ends: opening + 10h,
     hourly_ceiling: 1000,
+    viewer_limits: [],
     ads: ["a"],
     order: :rotation,
   }

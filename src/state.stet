@@ -3,6 +3,7 @@ part rules
 
 import server/saved_state { Tx }
 import server/store
+import ./exposure
 import ./plan { Plan }
 
 // How many of some impressions are confirmed, and how many are pending.
@@ -40,11 +41,17 @@ pub data Impression {
   status: Status,
 }
 
-pub data ImpressionIndexes { expires: store.Due }
+// The impressions that may have appeared, by viewer, the name of what they saw, and `closes_at`.
+pub type SeenIndex = store.Index<(Text, Text, Moment)>
+
+pub data ImpressionIndexes { expires: store.Due, seen_campaign: SeenIndex }
 
 pub ImpressionIndexes is store.Indexes<Text, Impression> {
   fn add_keys(edit self, _id: Text, impression: Impression) {
     if impression.status is :pending { @expires.add(impression.closes_at) }
+    if impression.status is not :missed {
+      @seen_campaign.add((impression.viewer, impression.campaign, impression.closes_at))
+    }
   }
 }
 

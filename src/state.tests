@@ -1,6 +1,7 @@
 // Each test breaks a rule on purpose, so that it's noticed if the rule is weakened or removed.
 import ./choice { Pick }
 import ./ledger
+import ./plan { Limit }
 import ./scene { late_plan, opening }
 
 // Returns a state with one campaign, "spring", whose first ad is pending for "ann" with the id "1".
@@ -104,4 +105,11 @@ test "a story that has begun isn't rewritten" {
   })
 
   expect rule == "a story that has begun isn't rewritten"
+}
+
+const once_a_minute = Limit { impressions: 1, per_seconds: 60 }
+
+test "a campaign's limit for a viewer is never exceeded" {
+  full = one_pending(Plan { ..late_plan(), viewer_limits: [once_a_minute] })
+  expect rule_against(full, state => state.force_second()) == "a viewer's limits are never exceeded"
 }

@@ -1,0 +1,49 @@
+// Counts what a viewer has seen against their limits.
+//
+// An ad may appear at any time from when it's served until its impression closes. So it counts from
+// when it's served until a whole window after it closes, and then no window can hold too many,
+// whenever each one really appeared.
+import ./plan { Limit }
+import ./state { ImpressionIndexes, SeenIndex, State }
+
+// How a viewer stands against some limits. No impression may take them to `exceeded`, though
+// lowering a limit can.
+pub type Usage = has_room | full | exceeded
+
+pub fn campaign_usage(
+  state: State,
+  viewer: Str,
+  campaign: Str,
+  limits: [Limit],
+  now: Moment,
+) -> Usage {
+  usage(limits, limit => recent_count(state, it => it.seen_campaign, viewer, campaign, limit, now))
+}
+
+fn usage(limits: [Limit], count_for: fn(Limit) -> Int) -> Usage {
+  var worst = Usage.has_room
+  for limit in limits {
+    count = count_for(limit)
+    if count > limit.impressions { return :exceeded }
+    if count == limit.impressions { worst = :full }
+  }
+
+  worst
+}
+
+// Stops counting just past the limit, so that a viewer with a long history costs no more.
+inline fn recent_count(
+  state: State,
+  index: pure fn(ImpressionIndexes) -> SeenIndex,
+  viewer: Str,
+  name: Str,
+  limit: Limit,
+  now: Moment,
+) -> Size {
+  window_start = now - Duration.from_seconds(limit.per_seconds)
+  state.impressions.all_by(index)
+    .under((viewer, name))
+    .after((viewer, name, window_start))
+    .limit(limit.impressions + 1)
+    .count()
+}
