@@ -1,8 +1,7 @@
 // Chooses what to show a viewer. Nothing here changes the state.
+import ./eligibility { Visit }
 import ./pace { Standing }
-import ./sequence
 import ./state { Campaign, State }
-import ./exposure
 
 // An ad, by its position in its campaign's list.
 pub data Pick { campaign: Text, position: Size }
@@ -10,38 +9,14 @@ pub data Pick { campaign: Text, position: Size }
 data Contender { name: Text, standing: Standing, ends: Moment }
 
 pub fn choose(state: State, viewer: Str, now: Moment) -> Pick? {
+  var visit = Visit(viewer, now)
   for contender in ranked_contenders(state, now) {
-    if offer(state, contender.name, viewer, now) is :ad(position) {
+    if visit.offer_from(state, contender.name) is :ad(position) {
       return Pick { campaign: contender.name, position }
     }
   }
 
   none
-}
-
-// What kept a campaign from a request that it wanted.
-pub type Obstacle = hourly_ceiling | unconfirmed_chapter | story_finished | viewer_limit
-
-type Offer = ad(Size) | blocked(Obstacle)
-
-// Returns the ad that a campaign would show, or the first limit that stops it.
-fn offer(state: State, name: Str, viewer: Str, now: Moment) -> Offer {
-  plan = (state.campaigns.get(name) else panic("a contender exists")).plan
-  if state.served_in_hour(name, now) >= plan.hourly_ceiling { return :blocked(:hourly_ceiling) }
-
-  progress = state.progress_of(viewer, name)
-  positions: List<Size> = if plan.order.is_story {
-    if progress.tally.pending > 0 { return :blocked(:unconfirmed_chapter) }
-    [sequence.next_chapter(plan, progress) else return :blocked(:story_finished)]
-  } else {
-    sequence.turns(plan, progress)
-  }
-
-  if exposure.campaign_usage(state, viewer, name, plan.viewer_limits, now) is not :has_room {
-    return :blocked(:viewer_limit)
-  }
-
-  :ad(positions[0])
 }
 
 // Returns the campaigns that want an impression now, with the furthest behind first.

@@ -3,7 +3,7 @@
 // An ad may appear at any time from when it's served until its impression closes. So it counts from
 // when it's served until a whole window after it closes, and then no window can hold too many,
 // whenever each one really appeared.
-import ./plan { Limit }
+import ./plan { Group, Limit }
 import ./state { ImpressionIndexes, SeenIndex, State }
 
 // How a viewer stands against some limits. No impression may take them to `exceeded`, though
@@ -18,6 +18,12 @@ pub fn campaign_usage(
   now: Moment,
 ) -> Usage {
   usage(limits, limit => recent_count(state, it => it.seen_campaign, viewer, campaign, limit, now))
+}
+
+pub fn group_usage(state: State, viewer: Str, group: Group, now: Moment) -> Usage {
+  usage(group.viewer_limits, limit => {
+    group.ads.sum(ad => recent_count(state, it => it.seen_ad, viewer, ad, limit, now))
+  })
 }
 
 fn usage(limits: [Limit], count_for: fn(Limit) -> Int) -> Usage {

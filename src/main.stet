@@ -10,6 +10,7 @@ import server/http
 import server/saved_state
 import server/saved_state_disk
 import ./campaigns
+import ./groups
 import ./impressions
 import ./state { database }
 
@@ -19,6 +20,7 @@ const planner_role = 1
 
 fn add_routes(edit router: http.Router<Text>) {
   campaigns.add_routes(edit router)
+  groups.add_routes(edit router)
   impressions.add_routes(edit router)
   router.health("/healthz", () => true)
 }

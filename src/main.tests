@@ -3,7 +3,13 @@ import ./scene { ad_server, with_server }
 
 with scenarios
 
-const planner_routes = [("GET", "/campaigns/a"), ("PUT", "/campaigns/a")]
+const planner_routes = [
+  ("GET", "/campaigns/a"),
+  ("PUT", "/campaigns/a"),
+  ("GET", "/groups/a"),
+  ("PUT", "/groups/a"),
+  ("DELETE", "/groups/a"),
+]
 
 test "only planners can see or change what's planned" {
   with_server(() => {

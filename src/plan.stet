@@ -58,3 +58,9 @@ pub Plan is Json
 pub fn Plan.keeps_order_of(self, earlier: Plan) -> Bool {
   @order == earlier.order and (not @order.is_story or @ads == earlier.ads)
 }
+
+pub type DistinctAds = Ads where Set.of(it).size == it.size, "can't list an ad twice"
+
+// Near-identical ads. The limits are on all of them together, whichever campaigns show them.
+pub data Group { ads: DistinctAds, viewer_limits: Limits }
+pub Group is Json

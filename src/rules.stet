@@ -5,7 +5,7 @@ part of state
 pub State is saved_state.Stored {
   fn rules(before: State, after: State, edit tx: Tx) {
     // A new table won't compile until it's listed here.
-    State { campaigns, impressions, hours, progress } = after
+    State { campaigns, groups, impressions, hours, progress } = after
 
     none_removed = campaigns.all_changes(before.campaigns, (_, _, campaign) => campaign is not none)
     kept_campaigns = tx.keeps_rule("a campaign is never removed", none_removed)
@@ -92,7 +92,10 @@ pub State is saved_state.Stored {
       (none, some(impression)) = (old_row, new_row) else return true
       limits = (campaigns.get(impression.campaign) else return false).plan.viewer_limits
       exposure.campaign_usage(after, impression.viewer, impression.campaign, limits, tx.now)
-        is not :exceeded
+          is not :exceeded
+        and groups.all_with_key(it => it.ad, impression.ad).values().all(group => {
+          exposure.group_usage(after, impression.viewer, group, tx.now) is not :exceeded
+        })
     })
 
     tx.guard_rule("a viewer's limits are never exceeded", within_limits)

@@ -2,7 +2,7 @@
 import json
 import server/scenarios { Reply, TestClient, as_user }
 import ./main
-import ./plan { Plan }
+import ./plan { DistinctAds, Group, Limit, Plan, Repeats }
 
 const planner_token = "planner-token-for-tests"
 const ad_server_token = "ad-server-token-for-tests"
@@ -41,6 +41,11 @@ pub fn put_plan(name: Str, plan: Plan) -> Reply {
 }
 
 pub fn add_campaign(name: Str, plan: Plan) { expect put_plan(name, plan).status() == 201 }
+
+pub fn add_group(name: Str, ads: DistinctAds, per_hour: Repeats) {
+  group = Group { ads, viewer_limits: [Limit { impressions: per_hour, per_seconds: 3600 }] }
+  expect planner().put("/groups/{name}", json.encode(group)).status() == 201
+}
 
 pub fn ask(viewer: Str) -> Reply {
   ad_server().post("/impressions", json.object().put("viewer", viewer).finish())

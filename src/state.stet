@@ -4,7 +4,7 @@ part rules
 import server/saved_state { Tx }
 import server/store
 import ./exposure
-import ./plan { Plan }
+import ./plan { Group, Plan }
 
 // How many of some impressions are confirmed, and how many are pending.
 pub data Tally { confirmed: Size = 0, pending: Size = 0 }
@@ -22,6 +22,14 @@ pub data CampaignIndexes { ends: store.Index<Moment> }
 
 pub CampaignIndexes is store.Indexes<Text, Campaign> {
   fn add_keys(edit self, _name: Text, campaign: Campaign) { @ends.add(campaign.plan.ends) }
+}
+
+pub data GroupIndexes { ad: store.Index<Text> }
+
+pub GroupIndexes is store.Indexes<Text, Group> {
+  fn add_keys(edit self, _name: Text, group: Group) {
+    for ad in group.ads { @ad.add(ad) }
+  }
 }
 
 // An impression is `missed` if the ad server said that it didn't appear, and `expired` if the ad
@@ -44,13 +52,14 @@ pub data Impression {
 // The impressions that may have appeared, by viewer, the name of what they saw, and `closes_at`.
 pub type SeenIndex = store.Index<(Text, Text, Moment)>
 
-pub data ImpressionIndexes { expires: store.Due, seen_campaign: SeenIndex }
+pub data ImpressionIndexes { expires: store.Due, seen_campaign: SeenIndex, seen_ad: SeenIndex }
 
 pub ImpressionIndexes is store.Indexes<Text, Impression> {
   fn add_keys(edit self, _id: Text, impression: Impression) {
     if impression.status is :pending { @expires.add(impression.closes_at) }
     if impression.status is not :missed {
       @seen_campaign.add((impression.viewer, impression.campaign, impression.closes_at))
+      @seen_ad.add((impression.viewer, impression.ad, impression.closes_at))
     }
   }
 }
@@ -62,6 +71,7 @@ pub data Progress { tally: Tally = Tally {}, next_turn: Size = 0 }
 pub type State {
   // By name.
   pub campaigns: store.Table<Text, Campaign, store.InMemory, CampaignIndexes> = store.Table(),
+  pub groups: store.Table<Text, Group, store.InMemory, GroupIndexes> = store.Table(),
   // By id.
   pub impressions: store.Table<Text, Impression, store.OnDisk, ImpressionIndexes> = store.Table(),
   // The impressions that may have appeared, by campaign and the clock hour that they were served

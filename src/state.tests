@@ -113,3 +113,10 @@ test "a campaign's limit for a viewer is never exceeded" {
   full = one_pending(Plan { ..late_plan(), viewer_limits: [once_a_minute] })
   expect rule_against(full, state => state.force_second()) == "a viewer's limits are never exceeded"
 }
+
+test "a group's limit for a viewer is never exceeded" {
+  var full = one_pending(Plan { ..late_plan(), ads: ["a", "b"] })
+  full.groups.insert("twins", Group { ads: ["a", "b"], viewer_limits: [once_a_minute] })
+  expect rule_against(full, state => state.force_second(1))
+    == "a viewer's limits are never exceeded"
+}

@@ -1,0 +1,59 @@
+// Decides which ad a campaign may show a viewer, or which limit stops it.
+import ./exposure
+import ./sequence
+import ./state { State }
+
+// What kept a campaign from a request that it wanted.
+pub type Obstacle =
+  | hourly_ceiling
+  | unconfirmed_chapter
+  | story_finished
+  | viewer_limit
+  | group_limit(Text)
+
+pub type Offer = ad(position: Size) | blocked(Obstacle)
+
+// One request for an ad. Many ads can share a group, so it remembers which groups have room.
+pub type Visit { viewer: Text, now: Moment, group_has_room: Map<Text, Bool> = Map() }
+
+pub fn Visit.new(viewer: Str, now: Moment) -> Visit { Visit { viewer, now } }
+
+// Returns the ad that the campaign would show, or the first limit that stops it.
+pub fn Visit.offer_from(edit self, state: State, campaign: Str) -> Offer {
+  plan = (state.campaigns.get(campaign) else panic("a contender exists")).plan
+  if state.served_in_hour(campaign, @now) >= plan.hourly_ceiling {
+    return :blocked(:hourly_ceiling)
+  }
+
+  progress = state.progress_of(@viewer, campaign)
+  positions: List<Size> = if plan.order.is_story {
+    if progress.tally.pending > 0 { return :blocked(:unconfirmed_chapter) }
+    [sequence.next_chapter(plan, progress) else return :blocked(:story_finished)]
+  } else {
+    sequence.turns(plan, progress)
+  }
+
+  if exposure.campaign_usage(state, @viewer, campaign, plan.viewer_limits, @now) is not :has_room {
+    return :blocked(:viewer_limit)
+  }
+
+  full_group = @full_group_of(state, plan.ads[positions[0]]) else return :ad(positions[0])
+  for position in positions[1..] {
+    if @full_group_of(state, plan.ads[position]) is none { return :ad(position) }
+  }
+
+  :blocked(:group_limit(full_group))
+}
+
+// Returns the name of a group of this ad's that has no room left for the viewer.
+fn Visit.full_group_of(edit self, state: State, ad: Str) -> Text? {
+  for row in state.groups.all_with_key(it => it.ad, ad) {
+    has_room = @group_has_room.get_or_insert_by(row.key(), () => {
+      exposure.group_usage(state, @viewer, row.value(), @now) is :has_room
+    })
+
+    if not has_room { return row.key() }
+  }
+
+  none
+}

@@ -1,0 +1,54 @@
+import server/scenarios { move_clock }
+import ./plan { Plan }
+import ./scene { add_campaign, add_group, ask, late_plan, planner, watch, with_server }
+
+with scenarios
+
+test "near-identical ads share a limit across campaigns" {
+  with_server(() => {
+    add_campaign("north", Plan { ..late_plan(), ads: ["red"] })
+    add_campaign("south", Plan { ..late_plan(), ads: ["blue"] })
+    add_group("cars", ["red", "blue"], per_hour: 3)
+    expect watch("ann", 2) == "red blue"
+    expect ask("ann").status() == 201
+    expect watch("ann", 1) == "-" and watch("bo", 1) == "blue"
+  })
+}
+
+test "a rotation skips the ads of a full group, and an ad answers to every group that it's in" {
+  with_server(() => {
+    add_campaign("spring", Plan { ..late_plan(), ads: ["a", "b", "c"] })
+    add_group("all", ["a", "b", "c"], per_hour: 5)
+    add_group("jingle", ["a"], per_hour: 1)
+    expect watch("ann", 6) == "a b c b c -"
+  })
+}
+
+test "a story waits for a chapter whose group is full, and doesn't skip it" {
+  with_server(() => {
+    add_campaign("spring", Plan { ..late_plan(), order: :story, ads: ["a", "b", "c"] })
+    add_group("beach", ["a", "b"], per_hour: 1)
+    expect watch("ann", 2) == "a -"
+    move_clock(1h)
+    expect watch("ann", 2) == "b c"
+  })
+}
+
+test "a new group counts what was seen before it, until it's removed" {
+  with_server(() => {
+    add_campaign("spring", Plan { ..late_plan(), ads: ["a", "b"] })
+    expect watch("ann", 1) == "a"
+    add_group("twins", ["a", "b"], per_hour: 1)
+    expect planner().get("/groups/twins").json_at("ads") == `["a","b"]`
+    expect watch("ann", 1) == "-"
+    expect planner().delete("/groups/twins").status() == 204
+    expect planner().delete("/groups/twins").status() == 404
+    expect watch("ann", 1) == "b"
+  })
+}
+
+test "a group can't list an ad twice, which would count it twice" {
+  with_server(() => {
+    expect planner().put("/groups/twins", `{"ads":["a","a"],"viewer_limits":[]}`).status() == 400
+  })
+}
