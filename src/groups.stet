@@ -7,6 +7,7 @@ import ./state { database }
 
 pub fn add_routes(edit router: http.Router<Text>) {
   router.read("GET /groups/:name", show)
+
   // allow(mass-assignment): a planner sets every field of a group.
   router.write("PUT /groups/:name", put)
   router.write("DELETE /groups/:name", remove)

@@ -29,6 +29,12 @@ fn traffic_until(pattern: Pattern, time: Moment) -> i128 {
   in_whole_hours * hour_ms + i128(pattern[hour]) * elapsed.floor_mod(hour_ms)
 }
 
+// Counts the clock hours with a weight that `from..to` touches. `from` has to be on the hour.
+pub fn hours_on_air(pattern: Pattern, from: Moment, to: Moment) -> Int {
+  on_air: Pattern = pattern.map(weight => min(weight, 1))
+  Int(traffic_until(on_air, to) - traffic_until(on_air, from)).ceil_div(hour_ms)
+}
+
 fn traffic_since_start(plan: Plan, time: Moment) -> i128 {
   traffic_until(plan.pattern, time) - traffic_until(plan.pattern, plan.starts)
 }
