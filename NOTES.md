@@ -32,3 +32,5 @@ The spec is silent on these. Each says what the service does today.
   confirmed or expires, since the ad may have appeared at any time in between.
 - A limit or a ceiling that's added or lowered counts what has already been served, and takes none of
   it back.
+- A report blames one limit for each lost request: the first that applies, in the order that README.md
+  lists them. Its counts cover the whole run, and a change of plan doesn't reset them.

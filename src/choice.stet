@@ -1,22 +1,29 @@
 // Chooses what to show a viewer. Nothing here changes the state.
-import ./eligibility { Visit }
+import ./eligibility { Obstacle, Visit }
 import ./pace { Standing }
 import ./state { Campaign, State }
 
 // An ad, by its position in its campaign's list.
 pub data Pick { campaign: Text, position: Size }
 
+// `passed_over` has each campaign that would have had the request, if a limit hadn't stopped it.
+pub data Choice { pick: Pick?, passed_over: List<(Text, Obstacle)> }
+
 data Contender { name: Text, standing: Standing, ends: Moment }
 
-pub fn choose(state: State, viewer: Str, now: Moment) -> Pick? {
-  var visit = Visit(viewer, now)
+pub fn choose(state: State, viewer: Str, now: Moment) -> Choice {
+  var visit = Visit(viewer, now), passed_over = List<(Text, Obstacle)>()
   for contender in ranked_contenders(state, now) {
-    if visit.offer_from(state, contender.name) is :ad(position) {
-      return Pick { campaign: contender.name, position }
+    match visit.offer_from(state, contender.name) {
+      :ad(position) => return Choice {
+        pick: Pick { campaign: contender.name, position },
+        passed_over,
+      }
+      :blocked(obstacle) => passed_over.push((contender.name, obstacle))
     }
   }
 
-  none
+  Choice { pick: none, passed_over }
 }
 
 // Returns the campaigns that want an impression now, with the furthest behind first.

@@ -11,6 +11,17 @@ pub type Obstacle =
   | viewer_limit
   | group_limit(Text)
 
+// Returns what reports call this kind of limit, and its group's name or "". These are stored.
+pub fn Obstacle.label(self) -> (Text, Text) {
+  match self {
+    :hourly_ceiling => ("hourly_ceiling", "")
+    :unconfirmed_chapter => ("unconfirmed_chapter", "")
+    :story_finished => ("story_finished", "")
+    :viewer_limit => ("viewer_limit", "")
+    :group_limit(group) => ("group_limit", group)
+  }
+}
+
 pub type Offer = ad(position: Size) | blocked(Obstacle)
 
 // One request for an ad. Many ads can share a group, so it remembers which groups have room.

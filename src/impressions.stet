@@ -42,7 +42,12 @@ fn view(id: Str, impression: Impression) -> ImpressionView {
 // Choosing and reserving are one change, so two requests can't both take the last of anything.
 fn serve_ad(caller: SignedIn<Text>, request: Request, question: Question) -> Response {
   database.write(request, caller, (state, tx) => {
-    pick = choice.choose(state, question.viewer, tx.now) else return http.empty(204)
+    chosen = choice.choose(state, question.viewer, tx.now)
+    for (campaign, obstacle) in chosen.passed_over {
+      ledger.record_loss(edit state, campaign, obstacle, tx.now)
+    }
+
+    pick = chosen.pick else return http.empty(204)
     id = tx.new_id()
     http.json_of(201, view(id, ledger.reserve(edit state, id, pick, question.viewer, tx.now)))
   })

@@ -1,7 +1,8 @@
 // Records impressions, and keeps the counts of them in step.
 import error
 import ./choice { Pick }
-import ./state { Impression, State, Status, hour_of }
+import ./eligibility { Obstacle }
+import ./state { Impression, Loss, State, Status, hour_of }
 
 // Records a pending impression of the ad that was picked.
 pub fn reserve(edit state: State, id: Str, pick: Pick, viewer: Str, now: Moment) -> Impression {
@@ -81,4 +82,11 @@ fn close(
   closed = Impression { ..pending, status, closes_at: at }
   state.impressions.put(id, closed)
   closed
+}
+
+// Counts a request that a limit kept from a campaign.
+pub fn record_loss(edit state: State, campaign: Str, obstacle: Obstacle, now: Moment) {
+  (limit, group) = obstacle.label()
+  earlier = state.losses.get((campaign, limit, group))?.requests else 0
+  state.losses.put((campaign, limit, group), Loss { requests: earlier + 1, last_at: now })
 }

@@ -12,6 +12,7 @@ import server/saved_state_disk
 import ./campaigns
 import ./groups
 import ./impressions
+import ./reports
 import ./state { database }
 
 // Planners are the staff, and may call every route.
@@ -22,6 +23,7 @@ fn add_routes(edit router: http.Router<Text>) {
   campaigns.add_routes(edit router)
   groups.add_routes(edit router)
   impressions.add_routes(edit router)
+  reports.add_routes(edit router)
   router.health("/healthz", () => true)
 }
 

@@ -9,6 +9,8 @@ const planner_routes = [
   ("GET", "/groups/a"),
   ("PUT", "/groups/a"),
   ("DELETE", "/groups/a"),
+  ("GET", "/reports"),
+  ("GET", "/reports/a"),
 ]
 
 test "only planners can see or change what's planned" {

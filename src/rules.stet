@@ -5,7 +5,7 @@ part of state
 pub State is saved_state.Stored {
   fn rules(before: State, after: State, edit tx: Tx) {
     // A new table won't compile until it's listed here.
-    State { campaigns, groups, impressions, hours, progress } = after
+    State { campaigns, groups, losses: _, impressions, hours, progress } = after
 
     none_removed = campaigns.all_changes(before.campaigns, (_, _, campaign) => campaign is not none)
     kept_campaigns = tx.keeps_rule("a campaign is never removed", none_removed)

@@ -67,11 +67,16 @@ pub ImpressionIndexes is store.Indexes<Text, Impression> {
 // How far one viewer has come in one campaign. Only a rotation uses `next_turn`.
 pub data Progress { tally: Tally = Tally {}, next_turn: Size = 0 }
 
+// The requests that one limit has cost one campaign.
+pub data Loss { requests: Size, last_at: Moment }
+
 // The tables that grow with traffic are on disk.
 pub type State {
   // By name.
   pub campaigns: store.Table<Text, Campaign, store.InMemory, CampaignIndexes> = store.Table(),
   pub groups: store.Table<Text, Group, store.InMemory, GroupIndexes> = store.Table(),
+  // By campaign, and the obstacle's `label`.
+  pub losses: store.Table<(Text, Text, Text), Loss> = store.Table(),
   // By id.
   pub impressions: store.Table<Text, Impression, store.OnDisk, ImpressionIndexes> = store.Table(),
   // The impressions that may have appeared, by campaign and the clock hour that they were served

@@ -1,0 +1,86 @@
+// The planners' reports, which say how each campaign is doing and what's holding it back.
+import error
+import json { Json }
+import server/http { Request, Staff }
+import server/verbs { Verbs }
+import ./forecast
+import ./pace
+import ./plan { Name }
+import ./state { Campaign, State, database }
+
+pub fn add_routes(edit router: http.Router<Text>) {
+  router.read("GET /reports", list)
+  router.read("GET /reports/:name", show)
+}
+
+type Stage = scheduled | running | finished | ended_short
+
+data ObstacleView { limit: Text, group: Text?, requests: Size, last_at: Moment }
+
+data Report is Json {
+  campaign: Text,
+  stage: Stage,
+  total: Size,
+  confirmed: Size,
+  pending: Size,
+  due: Size,
+  behind_by: Size,
+  unreachable: Size,
+  blocked_by: List<ObstacleView>,  // the one that has cost the most requests first
+}
+
+fn show(_: Staff<Text>, request: Request, name: Name) -> Report {
+  now = Clock.now()
+  database.read(request, state => report(state, name, error.found(state.campaigns.get(name)), now))
+}
+
+type PageSize = Int where 1 <= it <= 200
+data Wanted is http.Query { from: Text = "", limit: PageSize = 50 }
+data Reports is Json { reports: List<Report>, next: Text? }
+
+fn list(_: Staff<Text>, request: Request, wanted: Wanted) -> Reports {
+  now = Clock.now()
+  database.read(request, state => {
+    page = state.campaigns.all().page(wanted.from, wanted.limit, (name, campaign) => {
+      some(report(state, name, campaign, now))
+    })
+
+    Reports { reports: page.items, next: page.next }
+  })
+}
+
+fn report(state: State, name: Str, campaign: Campaign, now: Moment) -> Report {
+  Campaign { plan, tally } = campaign
+  standing = pace.standing(plan, tally.taken(), now)
+  Report {
+    campaign: name,
+    stage: stage(campaign, now),
+    total: plan.total,
+    confirmed: tally.confirmed,
+    pending: tally.pending,
+    due: standing.due,
+    behind_by: standing.behind_by(),
+    unreachable: forecast.unreachable(plan, tally.taken(), state.served_in_hour(name, now), now),
+    blocked_by: obstacles(state, name),
+  }
+}
+
+fn stage(campaign: Campaign, now: Moment) -> Stage {
+  if campaign.tally.confirmed == campaign.plan.total { return :finished }
+  if now < campaign.plan.starts { return :scheduled }
+  if now < campaign.plan.ends { :running } else { :ended_short }
+}
+
+fn obstacles(state: State, campaign: Str) -> List<ObstacleView> {
+  var views = List<ObstacleView>()
+  for ((_, limit, group), loss) in state.losses.all().under(campaign).to_list() {
+    views.push(ObstacleView {
+      limit,
+      group: if group.is_empty() { none } else { group },
+      requests: loss.requests,
+      last_at: loss.last_at,
+    })
+  }
+
+  views.sorted_by(view => -view.requests)
+}

@@ -1,0 +1,76 @@
+import server/scenarios { move_clock }
+import ./plan { Limit, Plan }
+import ./scene {
+  add_campaign, add_group, ask, count_served, late_plan, opening, planner, settle, watch,
+  with_server,
+}
+
+with scenarios
+
+fn report_on(name: Str) -> Report { json.decode<Report>(planner().get("/reports/{name}").body) }
+
+fn blockers(name: Str) -> Text {
+  report_on(name).blocked_by.map(view => "{view.limit} {view.requests}").join(", ")
+}
+
+test "a report shows a campaign that its ceiling holds back" {
+  with_server(() => {
+    add_campaign("spring", Plan { ..late_plan(), hourly_ceiling: 3 })
+    expect watch("ann", 1) == "a" and count_served(6) == 2
+    expect report_on("spring") is Report {
+      stage: :running,
+      total: 1000,
+      confirmed: 1,
+      pending: 2,
+      due: 901,
+      behind_by: 898,
+      unreachable: 970,
+      ..,
+    }
+
+    expect blockers("spring") == "hourly_ceiling 4"
+  })
+}
+
+test "a report names each limit that turned a request away, the costliest first" {
+  with_server(() => {
+    add_campaign("saga", Plan { ..late_plan(), order: :story, ads: ["a", "b"] })
+    add_group("beach", ["a", "b"], per_hour: 1)
+    first = ask("ann")
+    expect watch("ann", 1) == "-" and settle(first, true).status() == 200
+    expect watch("ann", 2) == "- -"
+    move_clock(1h)
+    expect watch("ann", 4) == "b - - -"
+
+    expect blockers("saga") == "story_finished 3, group_limit 2, unconfirmed_chapter 1"
+    views = report_on("saga").blocked_by
+    expect views[0].group is none and views[1].group == "beach"
+    expect views[1].last_at < opening + 1h < views[0].last_at
+  })
+}
+
+test "a limit is blamed when another campaign gets the request, but not once the total is met" {
+  with_server(() => {
+    viewer_limits: List<Limit> = [Limit { impressions: 1, per_seconds: 60 }]
+    add_campaign("capped", Plan { ..late_plan(), viewer_limits })
+    add_campaign("small", Plan { ..late_plan(), total: 2, hourly_ceiling: 2, ads: ["b"] })
+    expect watch("ann", 4) == "a b b -"
+    expect blockers("capped") == "viewer_limit 2"
+    expect blockers("small") == "" and report_on("small").stage is :finished
+  })
+}
+
+test "reports come in pages, and cover campaigns that aren't running" {
+  with_server(() => {
+    add_campaign("future", Plan { ..late_plan(), starts: opening + 1h })
+    add_campaign("past", Plan { ..late_plan(), ends: opening })
+    expect report_on("future") is Report { stage: :scheduled, due: 0, unreachable: 0, .. }
+    expect report_on("past") is Report { stage: :ended_short, due: 1000, unreachable: 1000, .. }
+
+    first = planner().get("/reports?limit=1")
+    second = planner().get("/reports?from={first.text_at("next")}")
+    expect first.text_at("reports.0.campaign") == "future"
+    expect second.text_at("reports.0.campaign") == "past"
+    expect planner().get("/reports/other").status() == 404
+  })
+}
