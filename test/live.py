@@ -1,0 +1,110 @@
+#!/usr/bin/env python3
+"""Runs the built server: racing ad servers, a kill, and the largest plans and groups."""
+import collections
+import concurrent.futures
+import contextlib
+import datetime
+import http.client
+import json
+import os
+import subprocess
+import time
+
+PLANNER = "planner-token-for-the-script"
+AD_SERVER = "ad-server-token-for-the-script"
+
+
+def call(token, method, path, body=None, expect=(200,)):
+    with contextlib.closing(http.client.HTTPConnection("127.0.0.1", os.environ["PORT"], 60)) as link:
+        headers = {"authorization": f"Bearer {token}", "content-type": "application/json"}
+        link.request(method, path, None if body is None else json.dumps(body), headers)
+        reply = link.getresponse()
+        text = reply.read()
+    assert reply.status in expect, (method, path, reply.status, text)
+    return json.loads(text) if text else None
+
+
+@contextlib.contextmanager
+def server():
+    """Starts the server, and kills it afterward with no chance to save anything."""
+    tokens = {"PLANNER_TOKENS": f"pat:{PLANNER}", "AD_SERVER_TOKENS": f"edge:{AD_SERVER}"}
+    with open("server.log", "a") as log:
+        process = subprocess.Popen([os.environ["PROGRAM"]], env=os.environ | tokens, stderr=log)
+    try:
+        deadline = time.monotonic() + 60
+        while True:
+            try:
+                call(PLANNER, "GET", "/reports")
+                break
+            except ConnectionError:
+                assert process.poll() is None and time.monotonic() < deadline, "it didn't start"
+                time.sleep(0.05)
+        yield
+    finally:
+        process.kill()
+        process.wait()
+
+
+@contextlib.contextmanager
+def timed(what):
+    began = time.monotonic()
+    yield
+    print(f"{what}: {time.monotonic() - began:.3f} s")
+
+
+def in_days(days):
+    return (datetime.datetime.now(datetime.timezone.utc) + datetime.timedelta(days)).isoformat()
+
+
+def add_campaign(name, **changes):
+    plan = {"total": 10**12, "starts": in_days(-999), "ends": in_days(1), "hourly_ceiling": 10**12,
+            "viewer_limits": [], "order": "rotation"}
+    call(PLANNER, "PUT", f"/campaigns/{name}", plan | changes, expect=(201,))
+
+
+def watch(viewer):
+    served = call(AD_SERVER, "POST", "/impressions", {"viewer": viewer}, expect=(201, 204))
+    if served:
+        call(AD_SERVER, "PUT", f"/impressions/{served['id']}/outcome", {"appeared": True})
+    return served
+
+
+def race_for_a_story():
+    add_campaign("saga", total=250, order="story", ads=["one", "two", "three"])
+    chapters = collections.defaultdict(list)
+    viewers = [f"viewer-{n // 4}" for n in range(400)]
+    with concurrent.futures.ThreadPoolExecutor(16) as pool:
+        for _ in range(3):
+            for viewer, served in zip(viewers, pool.map(watch, viewers)):
+                if served:
+                    chapters[viewer].append(served["chapter"])
+    assert sum(map(len, chapters.values())) == 250
+    assert all(sorted(seen) == [1, 2, 3][:len(seen)] for seen in chapters.values())
+
+
+def use_the_largest_inputs(campaigns=200):
+    """Each campaign has 100 ads in a group of its own, which one impression fills."""
+    limits = [{"impressions": 1000, "per_seconds": 315_360_000 - n} for n in range(5)]
+    viewer = "v" * 256
+    with timed(f"planning {campaigns} campaigns and groups"):
+        for number in range(campaigns):
+            name = f"{number:064}"
+            ads = [f"{number * 100 + n:064}" for n in range(100)]
+            add_campaign(name, ads=ads, viewer_limits=limits, pattern=[10**9] * 168,
+                         order=["rotation", "story"][number % 2])
+            group = {"ads": ads, "viewer_limits": limits[1:] + [limits[0] | {"impressions": 1}]}
+            call(PLANNER, "PUT", f"/groups/{name}", group, expect=(201,))
+    with timed("showing one viewer each of them"):
+        assert len({watch(viewer)["campaign"] for _ in range(campaigns)}) == campaigns
+    with timed("one request that they all turn away"):
+        assert watch(viewer) is None
+    with timed("the largest page of reports"):
+        assert len(call(PLANNER, "GET", "/reports?limit=200")["reports"]) == 200
+
+
+with server():
+    race_for_a_story()
+with server():
+    report = call(PLANNER, "GET", "/reports/saga")
+    assert (report["stage"], report["confirmed"], report["pending"]) == ("finished", 250, 0), report
+    use_the_largest_inputs()
