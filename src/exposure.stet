@@ -21,8 +21,13 @@ pub fn campaign_usage(
 }
 
 pub fn group_usage(state: State, viewer: Str, group: Group, now: Moment) -> Usage {
+  // A viewer has seldom seen many of a large group's ads, so rule the rest out just once.
+  seen = group.ads.filter(ad => {
+    state.impressions.all_by(it => it.seen_ad).under((viewer, ad)).limit(1).count() > 0
+  })
+
   usage(group.viewer_limits, limit => {
-    group.ads.sum(ad => recent_count(state, it => it.seen_ad, viewer, ad, limit, now))
+    seen.sum(ad => recent_count(state, it => it.seen_ad, viewer, ad, limit, now))
   })
 }
 
