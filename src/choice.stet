@@ -12,6 +12,11 @@ pub data Choice { pick: Pick?, passed_over: List<(Text, Obstacle)> }
 data Contender { name: Text, standing: Standing, ends: Moment }
 
 pub fn choose(state: State, viewer: Str, now: Moment) -> Choice {
+  claim if result.pick is some(pick) {
+    has_some_left(state, pick.campaign, now)
+      and eligibility.may_show(state, pick.campaign, viewer, pick.position, now)
+  }
+
   var visit = Visit(viewer, now), passed_over = List<(Text, Obstacle)>()
   for contender in ranked_contenders(state, now) {
     match visit.offer_from(state, contender.name) {
@@ -26,8 +31,17 @@ pub fn choose(state: State, viewer: Str, now: Moment) -> Choice {
   Choice { pick: none, passed_over }
 }
 
+// The campaign is in its run, and has impressions that are neither confirmed nor pending.
+spec fn has_some_left(state: State, name: Str, now: Moment) -> Bool {
+  state.campaigns.row(name) is some(campaign)
+    and campaign.plan.starts <= now < campaign.plan.ends
+    and campaign.tally.confirmed + campaign.tally.pending < campaign.plan.total
+}
+
 // Returns the campaigns that want an impression now, with the furthest behind first.
 fn ranked_contenders(state: State, now: Moment) -> List<Contender> {
+  claim every contender in result { has_some_left(state, contender.name, now) }
+
   var contenders = List<Contender>()
   for row in state.campaigns.all_by(it => it.ends).after(now) {
     campaign = row.value()

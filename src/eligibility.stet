@@ -1,7 +1,7 @@
 // Decides which ad a campaign may show a viewer, or which limit stops it.
 import ./exposure
 import ./sequence
-import ./state { State }
+import ./state { State, Tally, hour_of }
 
 // What kept a campaign from a request that it wanted.
 pub type Obstacle =
@@ -31,6 +31,8 @@ pub fn Visit.new(viewer: Str, now: Moment) -> Visit { Visit { viewer, now } }
 
 // Returns the ad that the campaign would show, or the first limit that stops it.
 pub fn Visit.offer_from(edit self, state: State, campaign: Str) -> Offer {
+  claim if result is :ad(position) { may_show(state, campaign, @viewer, position, @now) }
+
   plan = (state.campaigns.get(campaign) else panic("a contender exists")).plan
   if state.served_in_hour(campaign, @now) >= plan.hourly_ceiling {
     return :blocked(:hourly_ceiling)
@@ -54,6 +56,17 @@ pub fn Visit.offer_from(edit self, state: State, campaign: Str) -> Offer {
   }
 
   :blocked(:group_limit(full_group))
+}
+
+// The hour has room, and if the ad is a chapter, it's the viewer's next.
+pub spec fn may_show(state: State, campaign: Str, viewer: Str, position: Int, now: Moment) -> Bool {
+  plan = state.campaigns.row(campaign)?.plan else return false
+  tally = state.progress.row((viewer, campaign))?.tally else Tally {}
+  (state.hours.row((campaign, hour_of(now))) else 0) < plan.hourly_ceiling and match plan.order {
+    :rotation => true
+    :story => tally.pending == 0 and position == tally.confirmed
+    :looping_story => tally.pending == 0 and position == tally.confirmed % plan.ads.size
+  }
 }
 
 // Returns the name of a group of this ad's that has no room left for the viewer.

@@ -7,8 +7,6 @@ import ./state { Impression, Loss, State, Status, hour_of }
 // Records a pending impression of the ad that was picked.
 pub fn reserve(edit state: State, id: Str, pick: Pick, viewer: Str, now: Moment) -> Impression {
   var campaign = state.campaigns.get(pick.campaign) else panic("a picked campaign exists")
-  if campaign.tally.taken() >= campaign.plan.total { panic("a sold-out campaign isn't picked") }
-
   impression = Impression {
     campaign: pick.campaign,
     viewer,

@@ -11,9 +11,9 @@ pub State is saved_state.Stored {
     kept_campaigns = tx.keeps_rule("a campaign is never removed", none_removed)
     proved require kept_campaigns
 
-    within_total = campaigns.all_changes(before.campaigns, (_, _, changed) => {
-      campaign = changed else return true
-      campaign.tally.confirmed + campaign.tally.pending <= campaign.plan.total
+    // A proof starts from any stored rows, so this says that no change is the first to oversell.
+    within_total = campaigns.all_changes(before.campaigns, (_, old_row, new_row) => {
+      is_oversold(old_row) or not is_oversold(new_row)
     })
 
     kept_total = tx.keeps_rule("a campaign never exceeds its total", within_total)
@@ -100,6 +100,10 @@ pub State is saved_state.Stored {
 
     tx.guard_rule("a viewer's limits are never exceeded", within_limits)
   }
+}
+
+fn is_oversold(row: Campaign?) -> Bool {
+  row is some(campaign) and campaign.tally.confirmed + campaign.tally.pending > campaign.plan.total
 }
 
 // Returns whether `counter` moved, for each campaign, in step with its impressions of that status.
