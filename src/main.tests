@@ -1,5 +1,8 @@
+import server/access_test { Customer }
+import server/request_search
 import server/scenarios { anonymous }
-import ./scene { ad_server, with_server }
+import ./plan { Plan }
+import ./scene { ad_server, add_campaign, add_group, ask, late_plan, planner, settle, with_server }
 
 with scenarios
 
@@ -29,4 +32,23 @@ test "asking for an ad or confirming one takes a token" {
     expect anonymous().post("/impressions", `{"viewer":"ann"}`).status() == 401
     expect anonymous().put("/impressions/1/outcome", `{"appeared":true}`).status() == 401
   })
+}
+
+fn set_up_story(name: Str) -> Customer {
+  add_campaign(name, Plan {
+    ..late_plan(),
+    total: 20,
+    hourly_ceiling: 8,
+    order: :story,
+    ads: ["a", "b"],
+  })
+
+  add_group(name, ["a", "b"], per_hour: 2)
+  _ = settle(ask(name), true)
+  _ = ask(name)
+  Customer { people: [planner(), ad_server()] }
+}
+
+test "no sequence of requests breaks a rule or panics" (seed: request_search.Seed) {
+  request_search.run(with_server, seed, set_up_story)
 }
