@@ -34,3 +34,6 @@ The spec is silent on these. Each says what the service does today.
   it back.
 - A report blames one limit for each lost request: the first that applies, in the order that README.md
   lists them. Its counts cover the whole run, and a change of plan doesn't reset them.
+- An impression that's pending when its run ends can still be confirmed, so a report can go from
+  `ended_short` to `finished`.
+- A new total, run or pattern applies to the whole run, so it changes what's already due.
