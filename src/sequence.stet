@@ -14,19 +14,23 @@ pub fn turns(plan: Plan, progress: Progress) -> List<Size> {
   List.filled_by(plan.ads.size, turn => (progress.next_turn + turn) % plan.ads.size)
 }
 
-// Returns whether, during the story's run, `other` could show one of its chapters without the one
-// that comes before.
+// Returns whether, during the story's run, `other` could show one of its chapters without all of
+// those that come before.
 pub fn spoils(other: Plan, story: Plan) -> Bool {
   if not story.order.is_story or other.ends <= story.starts or story.ends <= other.starts {
     return false
   }
 
+  var reached: Size = 0  // `other` has already shown the chapters before this one.
   for position, ad in other.ads {
     chapter = story.ads.find(ad) else continue
-    if chapter == 0 { continue }
-    if not (other.order.is_story and other.ads[..position].has(story.ads[chapter - 1])) {
+    if chapter <= reached { continue }
+    if not other.order.is_story { return true }
+    if story.ads[reached..chapter].any(earlier => not other.ads[..position].has(earlier)) {
       return true
     }
+
+    reached = chapter
   }
 
   false

@@ -1,6 +1,6 @@
 import tasks
 import server/scenarios { move_clock, power_loss, start, wait }
-import ./plan { Order }
+import ./plan { Ads, Name, Order }
 import ./scene { add_campaign, ask, late_plan, opening, put_plan, settle, watch, with_server }
 
 with scenarios
@@ -77,4 +77,71 @@ test "another campaign can't give away a later chapter, whichever is planned fir
     add_campaign("rerun", first)
     add_campaign("afterward", Plan { ..second, starts: first.ends, ends: opening + 99h })
   })
+}
+
+test "a chapter that a story repeats doesn't stand in for the ones in between" {
+  with_server(() => {
+    add_campaign("saga", Plan { ..three_ads(:story), ads: ["a", "b", "a", "c"] })
+    shortcut = Plan { ..three_ads(:story), ads: ["a", "c"] }
+    expect put_plan("shortcut", shortcut).text_at("error") == "spoils_story"
+  })
+}
+
+test "a campaign can't be edited into spoiling a story, or a story into being spoiled" {
+  with_server(() => {
+    saga = three_ads(:story)
+    recap = Plan { ..late_plan(), starts: saga.ends, ends: saga.ends + 1h, ads: ["c"] }
+    add_campaign("saga", saga)
+    add_campaign("teaser", late_plan())
+    add_campaign("recap", recap)
+    edits = [
+      ("teaser", Plan { ..late_plan(), ads: ["a", "b"] }),
+      ("recap", Plan { ..recap, starts: saga.ends - 1ms }),
+      ("saga", Plan { ..saga, ends: saga.ends + 1ms }),
+      ("saga", Plan { ..saga, ads: ["b", "a"] }),
+    ]
+
+    for (name, plan) in edits {
+      expect put_plan(name, plan).text_at("error") == "spoils_story"
+    }
+  })
+}
+
+// Returns every list of one to four ads that can be made from three.
+fn short_lists() -> List<Ads> {
+  names: Ads = ["a", "b", "c"]
+  var lists = List<Ads>()
+  for size in 1..=4 {
+    for number in 0..3.pow(size) {
+      lists.push(List.filled_by(size, digit => names[number / 3.pow(digit) % 3]))
+    }
+  }
+
+  lists
+}
+
+// Returns whether a viewer who sees these ads in turn meets a chapter before an earlier one.
+fn sees_too_soon(seen: Ads, chapters: Ads) -> Bool {
+  var unseen: List<Name> = chapters
+  for ad in seen {
+    if unseen.has(ad) and unseen[0] != ad { return true }
+    unseen.retain(chapter => chapter != ad)
+  }
+
+  false
+}
+
+test "a campaign spoils a story just when one of its viewers could see a chapter too soon" {
+  lists = short_lists()
+  for chapters in lists {
+    story = Plan { ..three_ads(:story), ads: chapters }
+    for ads in lists {
+      expect spoils(Plan { ..story, ads }, story) == sees_too_soon(ads, chapters)
+
+      // Any ad of a rotation may be the first to appear.
+      rotation = Plan { ..story, order: :rotation, ads }
+      expect spoils(rotation, story) == ads.any(ad => sees_too_soon([ad], chapters))
+      expect not spoils(story, story: rotation)
+    }
+  }
 }
