@@ -45,7 +45,7 @@ pub fn save_plan(edit state: State, name: Name, plan: Plan) {
     )
   }
 
-  if clashes_with_another(state, name, plan) {
+  if sequence.clashes_with_another(state, name, plan) {
     fail error.conflict(
       "One campaign would show another's chapter out of order.",
       code: "spoils_story",
@@ -54,14 +54,4 @@ pub fn save_plan(edit state: State, name: Name, plan: Plan) {
 
   campaign.plan = plan
   state.campaigns.put(name, campaign)
-}
-
-fn clashes_with_another(state: State, name: Name, plan: Plan) -> Bool {
-  for row in state.campaigns.all_by(it => it.ends).after(plan.starts) {
-    if row.key() == name { continue }
-    other = row.value().plan
-    if sequence.spoils(other, story: plan) or sequence.spoils(plan, story: other) { return true }
-  }
-
-  false
 }

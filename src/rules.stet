@@ -87,6 +87,15 @@ pub State is saved_state.Stored {
     kept_story = tx.keeps_rule("a story that has begun isn't rewritten", same_story)
     proved require kept_story
 
+    none_spoiled = campaigns.all_changes(before.campaigns, (name, old_row, new_row) => {
+      plan = (new_row else return true).plan
+      (old_row is some(was) and was.plan == plan)
+        or not sequence.clashes_with_another(after, name, plan)
+    })
+
+    kept_unspoiled = tx.keeps_rule("no campaign spoils another's story", none_spoiled)
+    proved require kept_unspoiled
+
     // This one isn't proved, since a proof can't see into the index of a table on disk.
     within_limits = impressions.all_changes(before.impressions, (_, old_row, new_row) => {
       (none, some(impression)) = (old_row, new_row) else return true

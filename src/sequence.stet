@@ -1,6 +1,6 @@
 // The order in which a viewer gets a campaign's ads.
 import ./plan { Plan }
-import ./state { Progress }
+import ./state { Progress, State }
 
 // Returns the position of the chapter that follows the viewer's confirmed ones, or none if they
 // have finished the story.
@@ -14,15 +14,55 @@ pub fn turns(plan: Plan, progress: Progress) -> List<Size> {
   List.filled_by(plan.ads.size, turn => (progress.next_turn + turn) % plan.ads.size)
 }
 
+// Returns whether this plan for the campaign would spoil another's story, or be spoiled by another.
+pub fn clashes_with_another(state: State, name: Str, plan: Plan) -> Bool {
+  claim result == not every other_name: Text {
+    if other_name != name and state.campaigns.row(other_name) is some(other) {
+      respects(other.plan, story: plan) and respects(plan, story: other.plan)
+    }
+  }
+
+  state.campaigns.all_by(it => it.ends).after(plan.starts).keys().any(other_name => {
+    other = state.campaigns.get(other_name) else panic("an index only has rows that exist")
+    other_name != name and (spoils(other.plan, story: plan) or spoils(plan, story: other.plan))
+  })
+}
+
+// If the two runs overlap, `other` only shows a chapter of the story after all the earlier ones.
+pub spec fn respects(other: Plan, story: Plan) -> Bool {
+  story.order is :rotation
+    or other.ends <= story.starts
+    or story.ends <= other.starts
+    or every position in 0..other.ads.size { leads_up_to(other, position, story) }
+}
+
+// An ad that a story repeats is the chapter where it first appears.
+spec fn leads_up_to(other: Plan, position: Int, story: Plan) -> Bool {
+  ad = other.ads.get(position) else return true
+  chapter = story.ads.find(ad) else return true
+  every earlier in 0..chapter { shows_before(other, position, story.ads[earlier]) }
+}
+
+// Any ad of a rotation may be the first that a viewer sees.
+spec fn shows_before(plan: Plan, position: Int, ad: Str) -> Bool {
+  plan.order is not :rotation and any earlier in 0..position { plan.ads.get(earlier) == ad }
+}
+
 // Returns whether, during the story's run, `other` could show one of its chapters without all of
 // those that come before.
-pub fn spoils(other: Plan, story: Plan) -> Bool {
+fn spoils(other: Plan, story: Plan) -> Bool {
+  claim result == not respects(other, story)
+
   if not story.order.is_story or other.ends <= story.starts or story.ends <= other.starts {
     return false
   }
 
   var reached: Size = 0  // `other` has already shown the chapters before this one.
   for position, ad in other.ads {
+    invariant reached < story.ads.size
+    invariant every earlier in 0..reached { shows_before(other, position, story.ads[earlier]) }
+    invariant every done in 0..position { leads_up_to(other, done, story) }
+
     chapter = story.ads.find(ad) else continue
     if chapter <= reached { continue }
     if not other.order.is_story { return true }

@@ -5,6 +5,7 @@ import server/saved_state { Tx }
 import server/store
 import ./exposure
 import ./plan { Group, Plan }
+import ./sequence
 
 // How many of some impressions are confirmed, and how many are pending.
 pub data Tally { confirmed: Size = 0, pending: Size = 0 }

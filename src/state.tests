@@ -107,6 +107,17 @@ test "a story that has begun isn't rewritten" {
   expect rule == "a story that has begun isn't rewritten"
 }
 
+test "no campaign spoils another's story" {
+  story = Plan { ..late_plan(), order: :story, ads: ["a", "b"] }
+  spoiler = Plan { ..late_plan(), ads: ["b"] }
+  (first, second) = each((story, spoiler), (spoiler, story))
+  rule = rule_against(one_pending(first), state => {
+    state.campaigns.insert("autumn", Campaign { plan: second })
+  })
+
+  expect rule == "no campaign spoils another's story"
+}
+
 const once_a_minute = Limit { impressions: 1, per_seconds: 60 }
 
 test "a campaign's limit for a viewer is never exceeded" {
