@@ -1,157 +1,203 @@
-// Compares the service's decisions with a plain list of impressions, which is searched afresh for
-// every question. The model calls none of the service's code.
-import random
-import server/saved_state
-import ./campaigns
-import ./choice
-import ./ledger
-import ./plan { Group, Limit, Name, Order, Plan }
-import ./scene { opening }
-import ./state { State, Status }
+// The service as README.md and NOTES.md describe it: a plain list of impressions, which is searched
+// afresh for every question. It calls none of the service's code. runs.tests compares the two.
+import ./plan { Ads, Group, Limit, Name, Plan }
+import ./state { Impression, Status }
 
-data Entry {
-  campaign: Text,
-  viewer: Text,
-  ad: Text,
-  served: Moment,
-  closes: Moment,
-  status: Status,
+// A request that a campaign would have won, but for this limit.
+pub data Lost { campaign: Text, limit: Text, group: Text? = none, at: Moment }
+
+pub data Model {
+  plans: Map<Text, Plan> = Map(),
+  groups: Map<Text, Group> = Map(),
+  impressions: List<Impression> = [],
+  losses: List<Lost> = [],
+  now: Moment,
 }
 
-type Model { plans: Map<Text, Plan> = Map(), group: Group, entries: List<Entry> = [], now: Moment }
+const a_monday = Moment.from_seconds(1_704_067_200)  // 2024-01-01
 
-fn Model.is_full(self, viewer: Str, limits: [Limit], covers: fn(Entry) -> Bool) -> Bool {
-  seen = @entries.filter(it => it.viewer == viewer and it.status is not :missed and covers(it))
+fn weight_at(plan: Plan, time: Moment) -> Int {
+  plan.pattern[(time - a_monday) / 1h % plan.pattern.size]
+}
+
+// Splits a period wherever a clock hour begins.
+fn by_hour(from: Moment, to: Moment) -> List<(Moment, Moment)> {
+  var parts = List<(Moment, Moment)>(), start = from
+  while start < to {
+    end = min(start.round_down(1h) + 1h, to)
+    parts.push((start, end))
+    start = end
+  }
+
+  parts
+}
+
+fn traffic(plan: Plan, until: Moment) -> Int {
+  by_hour(plan.starts, until).sum(((start, end)) => weight_at(plan, start) * (end - start).ms())
+}
+
+fn due(plan: Plan, now: Moment) -> Int {
+  if now < plan.starts { return 0 }
+  (plan.total * traffic(plan, min(now + 5m, plan.ends))).ceil_div(traffic(plan, plan.ends))
+}
+
+fn Model.taken(self, campaign: Str) -> Int {
+  @impressions.count(it => it.campaign == campaign and it.status is :pending | :confirmed)
+}
+
+fn Model.served_this_hour(self, campaign: Str) -> Int {
+  @impressions.count(it => {
+    it.campaign == campaign
+      and it.status is not :missed
+      and it.served_at.round_down(1h) == @now.round_down(1h)
+  })
+}
+
+// Returns whether a viewer who sees these ads in turn meets a chapter before an earlier one.
+pub fn sees_too_soon(seen: Ads, chapters: Ads) -> Bool {
+  var unseen: List<Name> = chapters
+  for ad in seen {
+    if unseen.has(ad) and unseen[0] != ad { return true }
+    unseen.retain(chapter => chapter != ad)
+  }
+
+  false
+}
+
+fn gives_away(other: Plan, story: Plan) -> Bool {
+  overlaps = max(other.starts, story.starts) < min(other.ends, story.ends)
+  if story.order is :rotation or not overlaps { return false }
+  if other.order is :rotation { return other.ads.any(ad => sees_too_soon([ad], story.ads)) }
+  sees_too_soon(other.ads, story.ads)
+}
+
+// Returns the code of the refusal, if there is one.
+pub fn Model.save_plan(edit self, name: Str, plan: Plan) -> Text? {
+  if traffic(plan, plan.ends) == 0 { return "empty_run" }
+  if plan.total < @taken(name) { return "total_too_low" }
+  if @taken(name) > 0 {
+    was = @plans[name]
+    if was.order != plan.order { return "order_is_fixed" }
+    if was.order is not :rotation and was.ads != plan.ads { return "order_is_fixed" }
+  }
+
+  for other_name, other in @plans {
+    if other_name != name and (gives_away(other, plan) or gives_away(plan, other)) {
+      return "spoils_story"
+    }
+  }
+
+  @plans[name] = plan
+  none
+}
+
+fn Model.is_full(self, viewer: Str, limits: [Limit], covers: fn(Impression) -> Bool) -> Bool {
+  seen = @impressions.filter(it => it.viewer == viewer and it.status is not :missed and covers(it))
   limits.any(
-    limit => seen.count(it => @now - it.closes < 1s * limit.per_seconds) >= limit.impressions
+    limit => seen.count(it => @now - it.closes_at < 1s * limit.per_seconds) >= limit.impressions
   )
 }
 
-fn Model.ad_for(self, name: Str, plan: Plan, viewer: Str) -> Text? {
-  own = @entries.filter(it => it.campaign == name)
-  this_hour = own.filter(it => it.served.round_down(1h) == @now.round_down(1h))
-  if this_hour.count(it => it.status is not :missed) >= plan.hourly_ceiling { return none }
-  if @is_full(viewer, plan.viewer_limits, it => it.campaign == name) { return none }
+fn Model.full_groups(self, viewer: Str, ad: Name) -> List<Text> {
+  @groups.keys().sorted().filter(name => {
+    group = @groups[name]
+    group.ads.has(ad)
+      and @is_full(viewer, group.viewer_limits, it => group.ads.any(twin => twin == it.ad))
+  })
+}
 
-  theirs = own.filter(it => it.viewer == viewer)
-  is_story = plan.order is not :rotation
-  if is_story and theirs.any(it => it.status is :pending) { return none }
-  previous = theirs.last_where(it => not is_story or it.status is :confirmed)
-  next = if previous is some(entry) {
-    (try plan.ads.find_where(ad => ad == entry.ad)) + 1
-  } else {
-    0
+// Returns the position of the ad that the campaign would show, or fails with a Lost.
+fn Model.position_for(self, campaign: Str, viewer: Str) -> Size {
+  plan = @plans[campaign]
+  if @served_this_hour(campaign) >= plan.hourly_ceiling {
+    fail Lost { campaign, limit: "hourly_ceiling", at: @now }
   }
 
-  if plan.order is :story and next == plan.ads.size { return none }
+  theirs = @impressions.filter(it => it.campaign == campaign and it.viewer == viewer)
+  is_story = plan.order is not :rotation
+  if is_story and theirs.any(it => it.status is :pending) {
+    fail Lost { campaign, limit: "unconfirmed_chapter", at: @now }
+  }
 
-  group_is_full = @is_full(viewer, @group.viewer_limits, it => @group.ads.any(ad => ad == it.ad))
+  previous = theirs.last_where(it => not is_story or it.status is :confirmed)
+  next = if previous is some(impression) { impression.position + 1 } else { 0 }
+  if plan.order is :story and next == plan.ads.size {
+    fail Lost { campaign, limit: "story_finished", at: @now }
+  }
+
+  if @is_full(viewer, plan.viewer_limits, it => it.campaign == campaign) {
+    fail Lost { campaign, limit: "viewer_limit", at: @now }
+  }
+
   for skipped in 0..if is_story { 1 } else { plan.ads.size } {
-    ad = plan.ads[(next + skipped) % plan.ads.size]
-    if not (group_is_full and @group.ads.has(ad)) { return ad }
+    position = (next + skipped) % plan.ads.size
+    if @full_groups(viewer, plan.ads[position]).is_empty() { return position }
+  }
+
+  group = @full_groups(viewer, plan.ads[next % plan.ads.size])[0]
+  fail Lost { campaign, limit: "group_limit", group, at: @now }
+}
+
+// Returns the campaigns that are on the air and behind, in the order that they're asked.
+fn Model.queue(self) -> List<Text> {
+  var behind = List<(F64, Moment, Text)>()
+  for name, plan in @plans {
+    if not (plan.starts <= @now < plan.ends) or weight_at(plan, @now) == 0 { continue }
+    delivered = F64(@taken(name)) / F64(due(plan, @now))
+    if delivered < 1.0 { behind.push((delivered, plan.ends, name)) }
+  }
+
+  behind.sorted_by(rank => rank).map(((_, _, name)) => name)
+}
+
+pub fn Model.ask(edit self, viewer: Str) -> Impression? {
+  for campaign in @queue() {
+    position = @position_for(campaign, viewer) catch lost {
+      @losses.push(lost)
+      continue
+    }
+
+    plan = @plans[campaign]
+    impression = Impression {
+      campaign,
+      viewer,
+      ad: plan.ads[position],
+      position,
+      is_chapter: plan.order is not :rotation,
+      served_at: @now,
+      closes_at: @now + 1s * plan.confirm_within_seconds,
+      status: :pending,
+    }
+
+    @impressions.push(impression)
+    return impression
   }
 
   none
 }
 
-// Every plan here has an even pattern, and they all end together.
-fn Model.choose(self, viewer: Str) -> Entry? {
-  var best: Entry? = none, largest_share = 0.0
-  for name, plan in @plans {
-    if not (plan.starts <= @now < plan.ends) { continue }
-    run = (plan.ends - plan.starts) / 1m
-    due = min((plan.total * ((@now - plan.starts) / 1m + 5)).ceil_div(run), plan.total)
-    taken = @entries.count(it => it.campaign == name and it.status is :pending | :confirmed)
-    share = F64(due - taken) / F64(due)
-    if share > largest_share and @ad_for(name, plan, viewer) is some(ad) {
-      best = Entry { campaign: name, viewer, ad, served: @now, closes: @now + 5m, status: :pending }
-      largest_share = share
-    }
-  }
-
-  best
-}
-
-type Few = Int where 1 <= it <= 4
-data Setup { order: Order, total: Few, ceiling: Few, repeats: Few }
-
-fn set_plan(edit state: State, edit model: Model, name: Name, setup: Setup) {
-  plan = Plan {
-    total: setup.total * 7,
-    starts: opening - 1h,
-    ends: opening + 4h,
-    hourly_ceiling: setup.ceiling * 2,
-    viewer_limits: [Limit { impressions: setup.repeats, per_seconds: 1200 }],
-    ads: ["{name}1", "{name}2", "{name}3"],
-    order: setup.order,
-  }
-
-  campaigns.save_plan(edit state, name, plan)
-  model.plans[name] = plan
-}
-
-fn ask(edit state: State, edit model: Model, viewer: Str) {
-  expected = model.choose(viewer)
-  picked = choice.choose(state, viewer, model.now).pick
-  expect picked?.campaign == expected?.campaign
-  (some(pick), some(entry)) = (picked, expected) else return
-  expect ledger.reserve(edit state, "{model.entries.size}", pick, viewer, model.now).ad == entry.ad
-  model.entries.push(entry)
-}
-
-fn settle(edit state: State, edit model: Model, id: Int, appeared: Bool) {
-  edit entry = model.entries.get(id) else return
+// Returns the code of the refusal, if there is one.
+pub fn Model.settle(edit self, id: Size, appeared: Bool) -> Text? {
+  edit impression = @impressions[id]
   outcome: Status = if appeared { :confirmed } else { :missed }
-  if entry.status is :pending {
-    entry.status = outcome
-    entry.closes = model.now
+  if impression.status is :pending and @now < impression.closes_at {
+    impression.status = outcome
+    impression.closes_at = max(@now, impression.served_at)
   }
 
-  if entry.status == outcome {
-    expect ledger.record_outcome(edit state, "{id}", appeared, model.now).status == outcome
-  } else {
-    expect ledger.record_outcome(edit state, "{id}", appeared, model.now) fails e
-      and e.status == 409
-  }
+  if impression.status == outcome { return none }
+  if impression.status is :confirmed | :missed { "already_settled" } else { "expired" }
 }
 
-fn pass_time(edit state: State, edit model: Model, time: Duration) {
-  model.now += time
-  for id in 0..model.entries.size {
-    if model.entries[id].status is :pending and model.entries[id].closes <= model.now {
-      model.entries[id].status = :expired
-      ledger.expire(edit state, "{id}")
+// Returns the ids of the impressions that it expires.
+pub fn Model.expire(edit self) -> List<Size> {
+  var ids = List<Size>()
+  for id, edit impression in @impressions {
+    if impression.status is :pending and impression.closes_at <= @now {
+      impression.status = :expired
+      ids.push(id)
     }
   }
-}
 
-test "a whole run agrees with a plain list of impressions" (
-  x: Setup,
-  y: Setup,
-  shared: Few,
-  seed: u64,
-) {
-  group = Group {
-    ads: ["x1", "x2", "y2"],
-    viewer_limits: [Limit { impressions: shared, per_seconds: 1800 }],
-  }
-
-  var state = State {}, model = Model { group, now: opening }, rng = random.new(seed)
-  state.groups.insert("twins", group)
-  set_plan(edit state, edit model, "x", x)
-  set_plan(edit state, edit model, "y", y)
-
-  while model.now <= opening + 4h {
-    before = copy state
-    match rng.below(6) {
-      0..=2 => ask(edit state, edit model, "viewer-{rng.below(3)}")
-      3..=4 =>
-        settle(edit state, edit model, model.entries.size - 1 - rng.below(2), rng.below(4) > 0)
-      else => pass_time(edit state, edit model, 1m * rng.below(21))
-    }
-
-    var tx = saved_state.fake_tx("", model.now)
-    saved_state.run_rules(before, state, edit tx)
-    expect tx.broken_rule is none
-  }
+  ids
 }

@@ -1,6 +1,7 @@
 import tasks
 import server/scenarios { move_clock, power_loss, start, wait }
-import ./plan { Ads, Name, Order }
+import ./model { sees_too_soon }
+import ./plan { Ads, Order }
 import ./scene { add_campaign, ask, late_plan, opening, put_plan, settle, watch, with_server }
 
 with scenarios
@@ -118,17 +119,6 @@ fn short_lists() -> List<Ads> {
   }
 
   lists
-}
-
-// Returns whether a viewer who sees these ads in turn meets a chapter before an earlier one.
-fn sees_too_soon(seen: Ads, chapters: Ads) -> Bool {
-  var unseen: List<Name> = chapters
-  for ad in seen {
-    if unseen.has(ad) and unseen[0] != ad { return true }
-    unseen.retain(chapter => chapter != ad)
-  }
-
-  false
 }
 
 test "a campaign spoils a story just when one of its viewers could see a chapter too soon" {

@@ -1,0 +1,144 @@
+// Takes the service and the plain model in model.tests through the same random runs.
+import random { Rng }
+import server/saved_state
+import ./campaigns
+import ./choice
+import ./ledger
+import ./model { Model }
+import ./plan { Ads, Group, Limit, Limits, Name, Order, Plan }
+import ./scene { opening }
+import ./state { State }
+
+// There are few of everything, so that campaigns and groups often share ads.
+const campaign_names: List<Name> = ["w", "x", "y", "z"]
+const group_names: List<Name> = ["g", "h", "i"]
+const ad_names: Ads = ["a", "b", "c", "d", "x", "y"]
+
+const ad_lists: List<Ads> = [
+  ["a"],
+  ["a", "b"],
+  ["a", "b", "c"],
+  ["a", "b", "a", "c"],
+  ["a", "c"],
+  ["d", "x", "y"],
+  ["d", "a"],
+]
+
+type Run { state: State = State {}, model: Model, rng: Rng, refusals: Set<Text> = Set() }
+
+fn Run.one_of<T: Copy>(edit self, items: [T]) -> T { items[@rng.below(items.size)] }
+
+fn Run.some_limits(edit self) -> Limits {
+  List.filled_by(@rng.below(3), _ => {
+    Limit { impressions: 1 + @rng.below(4), per_seconds: @one_of([60, 1200, 1800, 7200]) }
+  })
+}
+
+fn Run.some_plan(edit self) -> Plan {
+  is_even = @rng.below(3) == 0
+  Plan {
+    total: @one_of([2, 7, 14, 21, 28, 60]),
+    starts: opening + @one_of([-30h, -1h, -1h, 17m, 2h]),
+    ends: opening + @one_of([90m, 3h, 4h, 4h, 9h]),
+    pattern: List.filled_by(@one_of([24, 168]), _ => if is_even { 1 } else { @rng.below(4) }),
+    hourly_ceiling: 2 + 2 * @rng.below(4),
+    viewer_limits: @some_limits(),
+    ads: @one_of(ad_lists),
+    order: @one_of(Order.all),
+    confirm_within_seconds: @one_of([60, 300, 4000]),
+  }
+}
+
+fn Run.change_plan(edit self) {
+  name = @one_of(campaign_names)
+  var plan = @some_plan()
+
+  // Otherwise nearly every edit of a campaign that has begun would be refused.
+  if @model.plans.get(name) is some(was) and @rng.below(2) == 0 {
+    plan = Plan { ..plan, order: was.order, ads: was.ads }
+  }
+
+  refusal = @model.save_plan(name, plan) else return campaigns.save_plan(edit @state, name, plan)
+  expect campaigns.save_plan(edit @state, name, plan) fails e and e.client_code() == refusal
+  @refusals.add(refusal)
+}
+
+fn Run.change_group(edit self) {
+  name = @one_of(group_names)
+  ads = ad_names.filter(_ => @rng.below(3) == 0)
+  if ads.is_empty() {
+    @state.groups.remove(name)
+    _ = @model.groups.swap_remove(name)
+  } else {
+    group = Group { ads, viewer_limits: @some_limits() }
+    @state.groups.put(name, group)
+    @model.groups[name] = group
+  }
+}
+
+fn Run.ask(edit self) {
+  viewer = @one_of(["an", "ann", "bo"])
+  id = "{@model.impressions.size}"
+  chosen = choice.choose(@state, viewer, @model.now)
+  served = chosen.pick.map(pick => ledger.reserve(edit @state, id, pick, viewer, @model.now))
+  expect served == @model.ask(viewer)
+}
+
+fn Run.settle(edit self) {
+  id = Size.of(@model.impressions.size - 1 - @rng.below(3)) else return
+  appeared = @rng.below(4) > 0
+  if @model.settle(id, appeared) is some(refusal) {
+    expect ledger.record_outcome(edit @state, "{id}", appeared, @model.now) fails e
+      and e.status == 409
+      and e.client_code() == refusal
+    @refusals.add(refusal)
+  } else {
+    expect ledger.record_outcome(edit @state, "{id}", appeared, @model.now)
+      == @model.impressions[id]
+  }
+}
+
+// Now and then the clock is set back, or the job that expires impressions is late.
+fn Run.pass_time(edit self) {
+  @model.now += if @rng.below(20) == 0 { -25m } else { 1m * @rng.below(13) }
+  if @rng.below(4) == 0 { return }
+  for id in @model.expire() { ledger.expire(edit @state, "{id}") }
+}
+
+fn Run.step(edit self) {
+  before = copy @state
+  match @rng.below(20) {
+    0..=8 => @ask()
+    9..=13 => @settle()
+    14..=16 => @pass_time()
+    17..=18 => @change_plan()
+    else => @change_group()
+  }
+
+  var tx = saved_state.fake_tx("", @model.now)
+  saved_state.run_rules(before, @state, edit tx)
+  expect tx.broken_rule is none
+}
+
+fn whole_run(seed: u64) -> Run {
+  var run = Run { model: Model { now: opening }, rng: random.new(seed) }
+  while run.model.now <= opening + 4h { run.step() }
+
+  run
+}
+
+test "a whole run agrees with a plain list of impressions" (seed: u64) { _ = whole_run(seed) }
+
+test "those runs meet every limit and every refusal" {
+  var met = Set<Text>()
+  for seed in 0..10 {
+    run = whole_run(u64(seed))
+    met.add_all(run.refusals)
+    met.extend(run.model.losses.map(lost => lost.limit))
+  }
+
+  expect met.keys().sorted() == [
+    "already_settled", "empty_run", "expired", "group_limit", "hourly_ceiling", "order_is_fixed",
+    "spoils_story", "story_finished", "total_too_low", "unconfirmed_chapter", "viewer_limit",
+  ]
+}
