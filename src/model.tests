@@ -1,6 +1,7 @@
 // The service as README.md and NOTES.md describe it: a plain list of impressions, which is searched
 // afresh for every question. It calls none of the service's code. runs.tests compares the two.
 import ./plan { Ads, Group, Limit, Name, Plan }
+import ./reports { ObstacleView, Report, Stage }
 import ./state { Impression, Status }
 
 // A request that a campaign would have won, but for this limit.
@@ -200,4 +201,52 @@ pub fn Model.expire(edit self) -> List<Size> {
   }
 
   ids
+}
+
+// Serves all that the pace and the ceiling allow, in each hour that's left.
+fn Model.unreachable(self, campaign: Str) -> Int {
+  plan = @plans[campaign]
+  var served = @taken(campaign)
+  for (start, end) in by_hour(max(@now, plan.starts), plan.ends) {
+    if weight_at(plan, start) == 0 { continue }
+    used = if start.round_down(1h) <= @now { @served_this_hour(campaign) } else { 0 }
+    served += max(min(due(plan, end - 1ms) - served, plan.hourly_ceiling - used), 0)
+  }
+
+  plan.total - served
+}
+
+fn Model.blocked_by(self, campaign: Str) -> List<ObstacleView> {
+  by_limit =
+    @losses.filter(it => it.campaign == campaign).group_by(it => (it.limit, it.group else ""))
+  views = by_limit.values().map(losses => {
+    Lost { limit, group, at, .. } = losses[losses.size - 1]
+    ObstacleView { limit, group, requests: losses.size, last_at: at }
+  })
+
+  views.sorted_by(view => (-view.requests, view.limit, view.group else ""))
+}
+
+table stage(is_delivered: Bool, has_started: Bool, has_ended: Bool) -> Stage {
+  true | _     | _     => :finished
+  _    | false | _     => :scheduled
+  _    | _     | false => :running
+  _    | _     | true  => :ended_short
+}
+
+pub fn Model.report(self, campaign: Str) -> Report {
+  plan = @plans[campaign]
+  own = @impressions.filter(it => it.campaign == campaign)
+  confirmed = own.count(it => it.status is :confirmed)
+  Report {
+    campaign,
+    stage: stage(confirmed == plan.total, @now >= plan.starts, @now >= plan.ends),
+    total: plan.total,
+    confirmed,
+    pending: own.count(it => it.status is :pending),
+    due: due(plan, @now),
+    behind_by: max(due(plan, @now) - @taken(campaign), 0),
+    unreachable: @unreachable(campaign),
+    blocked_by: @blocked_by(campaign),
+  }
 }

@@ -13,11 +13,11 @@ pub fn add_routes(edit router: http.Router<Text>) {
   router.read("GET /reports/:name", show)
 }
 
-type Stage = scheduled | running | finished | ended_short
+pub type Stage = scheduled | running | finished | ended_short
 
-data ObstacleView { limit: Text, group: Text?, requests: Size, last_at: Moment }
+pub data ObstacleView { limit: Text, group: Text?, requests: Size, last_at: Moment }
 
-data Report is Json {
+pub data Report is Json {
   campaign: Text,
   stage: Stage,
   total: Size,
@@ -49,7 +49,7 @@ fn list(_: Staff<Text>, request: Request, wanted: Wanted) -> Reports {
   })
 }
 
-fn report(state: State, name: Str, campaign: Campaign, now: Moment) -> Report {
+pub fn report(state: State, name: Str, campaign: Campaign, now: Moment) -> Report {
   Campaign { plan, tally } = campaign
   standing = pace.standing(plan, tally.taken(), now)
   Report {

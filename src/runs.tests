@@ -6,6 +6,7 @@ import ./choice
 import ./ledger
 import ./model { Model }
 import ./plan { Ads, Group, Limit, Limits, Name, Order, Plan }
+import ./reports
 import ./scene { opening }
 import ./state { State }
 
@@ -80,6 +81,10 @@ fn Run.ask(edit self) {
   viewer = @one_of(["an", "ann", "bo"])
   id = "{@model.impressions.size}"
   chosen = choice.choose(@state, viewer, @model.now)
+  for (campaign, obstacle) in chosen.passed_over {
+    ledger.record_loss(edit @state, campaign, obstacle, @model.now)
+  }
+
   served = chosen.pick.map(pick => ledger.reserve(edit @state, id, pick, viewer, @model.now))
   expect served == @model.ask(viewer)
 }
@@ -105,6 +110,12 @@ fn Run.pass_time(edit self) {
   for id in @model.expire() { ledger.expire(edit @state, "{id}") }
 }
 
+fn Run.compare_a_report(edit self) {
+  name = @one_of(campaign_names)
+  campaign = @state.campaigns.get(name) else return
+  expect reports.report(@state, name, campaign, @model.now) == @model.report(name)
+}
+
 fn Run.step(edit self) {
   before = copy @state
   match @rng.below(20) {
@@ -118,6 +129,7 @@ fn Run.step(edit self) {
   var tx = saved_state.fake_tx("", @model.now)
   saved_state.run_rules(before, @state, edit tx)
   expect tx.broken_rule is none
+  @compare_a_report()
 }
 
 fn whole_run(seed: u64) -> Run {
