@@ -61,4 +61,4 @@ fn put_outcome(caller: SignedIn<Text>, request: Request, id: Str, outcome: Outco
   })
 }
 
-fn expire(edit state: State, edit _tx: Tx, id: Str) { ledger.expire(edit state, id) }
+fn expire(edit state: State, edit tx: Tx, id: Str) { ledger.expire(edit state, id, tx.now) }

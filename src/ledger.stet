@@ -49,8 +49,11 @@ pub fn record_outcome(edit state: State, id: Str, appeared: Bool, now: Moment) -
 }
 
 // Gives up on a pending impression whose time has passed.
-pub fn expire(edit state: State, id: Str) {
+pub fn expire(edit state: State, id: Str, now: Moment) {
   impression = state.impressions.get(id) else panic("an impression that's due exists")
+
+  // The clock may have been set back since the job found it. The job then tries again.
+  if now < impression.closes_at { return }
   _ = close(edit state, id, impression, :expired, impression.closes_at)
 }
 

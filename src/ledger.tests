@@ -9,3 +9,13 @@ test "the deadline holds even before the impression has been expired" {
     and e.client_code() == "expired"
   expect record_outcome(edit state, "1", true, opening + 5m - 1ms).status is :confirmed
 }
+
+test "an impression isn't expired if the clock has been set back to before its deadline" {
+  var state = State {}
+  state.campaigns.insert("spring", Campaign { plan: late_plan() })
+  pending = reserve(edit state, "1", Pick { campaign: "spring", position: 0 }, "ann", opening)
+  expire(edit state, "1", opening + 5m - 1ms)
+  expect state.impressions.get("1") == pending
+  expire(edit state, "1", opening + 5m)
+  expect state.impressions.get("1") == Impression { ..pending, status: :expired }
+}

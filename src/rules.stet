@@ -35,6 +35,32 @@ pub State is saved_state.Stored {
     kept_outcomes = tx.keeps_rule("an impression is settled once, and then kept", settled_once)
     proved require kept_outcomes
 
+    // The ceiling goes by `served_at`, and a viewer's limits go by `closes_at`.
+    served_now = impressions.all_changes(before.impressions, (_, old_row, new_row) => {
+      (none, some(impression)) = (old_row, new_row) else return true
+      plan = (campaigns.get(impression.campaign) else return false).plan
+      impression.served_at == tx.now
+        and impression.closes_at == tx.now + Duration.from_seconds(plan.confirm_within_seconds)
+    })
+
+    kept_serving_times =
+      tx.keeps_rule("a new impression has the time, and its plan's deadline", served_now)
+    proved require kept_serving_times
+
+    settled_in_time = impressions.all_changes(before.impressions, (_, old_row, new_row) => {
+      (some(was), some(impression)) = (old_row, new_row) else return true
+      match impression.status {
+        :pending => impression.closes_at == was.closes_at
+        :confirmed | :missed =>
+          tx.now < was.closes_at and impression.closes_at == max(tx.now, was.served_at)
+        :expired => tx.now >= was.closes_at and impression.closes_at == was.closes_at
+      }
+    })
+
+    kept_deadlines =
+      tx.keeps_rule("an impression closes at its outcome or its deadline", settled_in_time)
+    proved require kept_deadlines
+
     hours_match = impressions.totals_match(
       before.impressions,
       key: impression => (impression.campaign, hour_of(impression.served_at)),

@@ -107,7 +107,7 @@ fn Run.settle(edit self) {
 fn Run.pass_time(edit self) {
   @model.now += if @rng.below(20) == 0 { -25m } else { 1m * @rng.below(13) }
   if @rng.below(4) == 0 { return }
-  for id in @model.expire() { ledger.expire(edit @state, "{id}") }
+  for id in @model.expire() { ledger.expire(edit @state, "{id}", @model.now) }
 }
 
 fn Run.compare_a_report(edit self) {

@@ -4,6 +4,8 @@ import ./ledger
 import ./plan { Limit }
 import ./scene { late_plan, opening }
 
+const deadline = opening + 5m
+
 // Returns a state with one campaign, "spring", whose first ad is pending for "ann" with the id "1".
 fn one_pending(plan: Plan = late_plan()) -> State {
   var state = State {}
@@ -13,8 +15,8 @@ fn one_pending(plan: Plan = late_plan()) -> State {
 }
 
 // Returns the name of the rule that refuses the change, if any does.
-fn rule_against(before: State, change: fn(edit State)) -> Text? {
-  var after = copy before, tx = saved_state.fake_tx("", opening)
+fn rule_against(before: State, change: fn(edit State), now: Moment = opening) -> Text? {
+  var after = copy before, tx = saved_state.fake_tx("", now)
   change(edit after)
   saved_state.run_rules(before, after, edit tx)
   tx.broken_rule.map(rule => "{rule}")
@@ -24,7 +26,14 @@ fn rule_against(before: State, change: fn(edit State)) -> Text? {
 fn State.force_second(edit self, position: Size = 0) {
   first = @impressions.get("1") else panic("there's a first")
   ad = (@campaigns.get("spring") else panic("there's a campaign")).plan.ads[position]
-  @impressions.insert("2", Impression { ..first, ad, position, status: :pending })
+  @impressions.insert("2", Impression {
+    ..first,
+    ad,
+    position,
+    closes_at: deadline,
+    status: :pending,
+  })
+
   _ = @campaigns.update("spring", campaign => { campaign.tally.pending += 1 })
   _ = @progress.update(("ann", "spring"), progress => { progress.tally.pending += 1 })
   @hours.put(("spring", hour_of(opening)), 2)
@@ -65,6 +74,65 @@ test "an impression is settled once, and then kept" {
   })
 
   expect rule == "an impression is settled once, and then kept"
+}
+
+test "a new impression has the time, and its plan's deadline" {
+  (served_at, closes_at) = each(
+    (opening + 1ms, deadline),
+    (opening - 1ms, deadline),
+    (opening, deadline + 1ms),
+    (opening, deadline - 1ms),
+  )
+
+  rule = rule_against(one_pending(), state => {
+    state.force_second()
+    _ = state.impressions.update("2", second => {
+      second = Impression { ..second, served_at, closes_at }
+    })
+  })
+
+  expect rule == "a new impression has the time, and its plan's deadline"
+}
+
+const closing_rule = "an impression closes at its outcome or its deadline"
+
+test "an outcome has the time that it came" {
+  appeared = each(true, false)
+  recorded = opening + each(0s, 2m)
+  rule = rule_against(one_pending(), state => {
+    _ = ledger.record_outcome(edit state, "1", appeared, recorded)
+  }, now: opening + 1m)
+
+  expect rule == closing_rule
+}
+
+test "no outcome is taken once the deadline has come" {
+  appeared = each(true, false)
+  rule = rule_against(one_pending(), state => {
+    settled = ledger.record_outcome(edit state, "1", appeared, opening)
+    state.impressions.put("1", Impression { ..settled, closes_at: deadline })
+  }, now: deadline)
+
+  expect rule == closing_rule
+}
+
+test "an impression doesn't expire early" {
+  rule = rule_against(
+    one_pending(),
+    state => ledger.expire(edit state, "1", deadline),
+    now: deadline - 1ms,
+  )
+  expect rule == closing_rule
+}
+
+test "a deadline doesn't move, even as it passes" {
+  (expires, shift) = (each(true, false), each(-1ms, 1ms))
+  rule = rule_against(one_pending(), state => {
+    if expires { ledger.expire(edit state, "1", deadline) }
+    _ = state.impressions.update("1", impression => { impression.closes_at += shift })
+  }, now: deadline + 1ms)
+
+  expect rule == closing_rule
 }
 
 test "an hour's count matches its impressions" {
