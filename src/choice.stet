@@ -31,11 +31,15 @@ pub fn choose(state: State, viewer: Str, now: Moment) -> Choice {
   Choice { pick: none, passed_over }
 }
 
-// The campaign is in its run, and has impressions that are neither confirmed nor pending.
+// The campaign is on the air, and has fewer confirmed and pending than are due.
+spec fn is_behind(campaign: Campaign, now: Moment) -> Bool {
+  taken = campaign.tally.confirmed + campaign.tally.pending
+  pace.airs_at(campaign.plan, now)
+    and taken < pace.due_at(campaign.plan, now) <= campaign.plan.total
+}
+
 spec fn has_some_left(state: State, name: Str, now: Moment) -> Bool {
-  state.campaigns.row(name) is some(campaign)
-    and campaign.plan.starts <= now < campaign.plan.ends
-    and campaign.tally.confirmed + campaign.tally.pending < campaign.plan.total
+  state.campaigns.row(name) is some(campaign) and is_behind(campaign, now)
 }
 
 // Returns the campaigns that want an impression now, with the furthest behind first.
@@ -55,10 +59,7 @@ fn ranked_contenders(state: State, now: Moment) -> List<Contender> {
 
 // A campaign contends while it's on the air and behind its pace.
 fn standing_if_contending(campaign: Campaign, now: Moment) -> Standing? {
-  claim if result is not none {
-    campaign.plan.starts <= now < campaign.plan.ends
-      and campaign.tally.confirmed + campaign.tally.pending < campaign.plan.total
-  }
+  claim (result is not none) == is_behind(campaign, now)
 
   if not pace.is_on_air(campaign.plan, now) { return none }
   standing = pace.standing(campaign.plan, campaign.tally.taken(), now)

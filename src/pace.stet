@@ -1,4 +1,6 @@
 // How many impressions a campaign should have delivered by a given time.
+part proofs/pace
+
 import ./plan { Count, Pattern, Plan }
 
 // A campaign aims this far ahead of its pattern. Otherwise its last impressions would fall due just
@@ -10,18 +12,49 @@ const hour_ms = 3_600_000
 // Patterns repeat from here, so a daily one starts at midnight UTC and a weekly one on Monday.
 const first_monday = Moment.epoch() + 96h
 
+// The weight of a millisecond, counted from 1970, which began 72 hours after a Monday did.
+spec fn weight_of(pattern: Pattern, ms: Int) -> Int {
+  pattern[(ms.floor_div(3_600_000) + 72).floor_mod(pattern.size)]
+}
+
+spec fn traffic(pattern: Pattern, from_ms: Int, to_ms: Int) -> Int {
+  range_list(from_ms, to_ms).sum(ms => weight_of(pattern, ms))
+}
+
+// How many are due: the total's share for the traffic until five minutes from now, rounded up.
+pub spec fn due_at(plan: Plan, now: Moment) -> Int {
+  opaque
+
+  if now < plan.starts { return 0 }
+  if now + 5m >= plan.ends { return plan.total }
+  so_far = traffic(plan.pattern, plan.starts.ms(), (now + 5m).ms())
+  whole = traffic(plan.pattern, plan.starts.ms(), plan.ends.ms())
+  if whole > 0 { (plan.total * so_far).ceil_div(whole) } else { 0 }
+}
+
+// The time is in the run, and in an hour whose weight isn't 0.
+pub spec fn airs_at(plan: Plan, now: Moment) -> Bool {
+  plan.starts <= now < plan.ends and weight_of(plan.pattern, now.ms()) != 0
+}
+
 // Returns the weight of the hour that `time` is in.
 fn weight_at(pattern: Pattern, time: Moment) -> Int {
+  claim result == weight_of(pattern, time.ms()) by { cases pattern.size == 24 }
+
   hours = (time.ms() - first_monday.ms()).floor_div(hour_ms)
   pattern[hours.floor_mod(pattern.size)]
 }
 
 pub fn is_on_air(plan: Plan, now: Moment) -> Bool {
+  claim result == airs_at(plan, now)
+
   plan.starts <= now < plan.ends and weight_at(plan.pattern, now) > 0
 }
 
 // Adds up the weight of every millisecond from `first_monday` to `time`.
 fn traffic_until(pattern: Pattern, time: Moment) -> i128 {
+  claim result == formula(pattern, time.ms())
+
   elapsed = time.ms() - first_monday.ms()
   hours = elapsed.floor_div(hour_ms)
   hour = hours.floor_mod(pattern.size)
@@ -36,6 +69,9 @@ pub fn hours_on_air(pattern: Pattern, from: Moment, to: Moment) -> Int {
 }
 
 fn traffic_since_start(plan: Plan, time: Moment) -> i128 {
+  claim if plan.starts <= time { result == traffic(plan.pattern, plan.starts.ms(), time.ms()) }
+
+  proof formula_adds_up(plan.pattern, plan.starts.ms(), time.ms())
   traffic_until(plan.pattern, time) - traffic_until(plan.pattern, plan.starts)
 }
 
@@ -63,6 +99,8 @@ fn share_of(total: Count, part: i128, whole: i128) -> Size {
 pub data Standing { due: Size, taken: Size }
 
 pub fn standing(plan: Plan, taken: Size, now: Moment) -> Standing {
+  claim result.due == due_at(plan, now) and result.due <= plan.total and result.taken == taken
+
   Standing { due: if now < plan.starts { 0 } else { due_by(plan, now + lead) }, taken }
 }
 

@@ -83,6 +83,17 @@ pub State is saved_state.Stored {
     kept_ceiling = tx.keeps_rule("no hour goes over its ceiling", within_ceiling)
     proved require kept_ceiling
 
+    // A planner may cut what's due, so only a new impression is limited.
+    on_pace = impressions.all_changes(before.impressions, (_, old_row, new_row) => {
+      (none, some(impression)) = (old_row, new_row) else return true
+      Campaign { plan, tally } = campaigns.get(impression.campaign) else return false
+      pace.is_on_air(plan, tx.now)
+        and tally.taken() <= pace.standing(plan, tally.taken(), tx.now).due
+    })
+
+    kept_pace = tx.keeps_rule("only what's due is served, and only on the air", on_pace)
+    proved require kept_pace
+
     progress_matches = progress_counts(before, after, :confirmed, tally => tally.confirmed)
       and progress_counts(before, after, :pending, tally => tally.pending)
     kept_progress = tx.keeps_rule("a viewer's progress counts their impressions", progress_matches)

@@ -4,6 +4,7 @@ part rules
 import server/saved_state { Tx }
 import server/store
 import ./exposure
+import ./pace
 import ./plan { Group, Plan }
 import ./sequence
 

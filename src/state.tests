@@ -145,6 +145,18 @@ test "no hour goes over its ceiling" {
   expect rule_against(full, state => state.force_second()) == "no hour goes over its ceiling"
 }
 
+test "only what's due is served, and only on the air" {
+  plan = each(
+    Plan { ..late_plan(), total: 120, starts: opening },
+    Plan { ..late_plan(), starts: opening + 1ms },
+    Plan { ..late_plan(), ends: opening },
+    Plan { ..late_plan(), pattern: List.filled_by(24, hour => if hour == 9 { 0 } else { 1 }) },
+  )
+
+  expect rule_against(one_pending(plan), state => state.force_second())
+    == "only what's due is served, and only on the air"
+}
+
 test "a viewer's progress counts their impressions" {
   tally = each(Tally {}, Tally { confirmed: 1, pending: 1 })
   rule =
