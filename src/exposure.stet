@@ -4,7 +4,7 @@
 // when it's served until a whole window after it closes, and then no window can hold too many,
 // whenever each one really appeared.
 import ./plan { Group, Limit }
-import ./state { ImpressionIndexes, SeenIndex, State }
+import ./state { State, Subject }
 
 // How a viewer stands against some limits. No impression may take them to `exceeded`, though
 // lowering a limit can.
@@ -17,17 +17,17 @@ pub fn campaign_usage(
   limits: [Limit],
   now: Moment,
 ) -> Usage {
-  usage(limits, limit => recent_count(state, it => it.seen_campaign, viewer, campaign, limit, now))
+  usage(limits, limit => recent_count(state, viewer, :campaign, campaign, limit, now))
 }
 
 pub fn group_usage(state: State, viewer: Str, group: Group, now: Moment) -> Usage {
   // A viewer has seldom seen many of a large group's ads, so rule the rest out just once.
   seen = group.ads.filter(ad => {
-    state.impressions.all_by(it => it.seen_ad).under((viewer, ad)).limit(1).count() > 0
+    state.sightings.all().under((viewer, Subject.ad.name, ad)).limit(1).count() > 0
   })
 
   usage(group.viewer_limits, limit => {
-    seen.sum(ad => recent_count(state, it => it.seen_ad, viewer, ad, limit, now))
+    seen.sum(ad => recent_count(state, viewer, :ad, ad, limit, now))
   })
 }
 
@@ -43,18 +43,18 @@ fn usage(limits: [Limit], count_for: fn(Limit) -> Int) -> Usage {
 }
 
 // Stops counting just past the limit, so that a viewer with a long history costs no more.
-inline fn recent_count(
+fn recent_count(
   state: State,
-  index: pure fn(ImpressionIndexes) -> SeenIndex,
   viewer: Str,
+  subject: Subject,
   name: Str,
   limit: Limit,
   now: Moment,
 ) -> Size {
   window_start = now - Duration.from_seconds(limit.per_seconds)
-  state.impressions.all_by(index)
-    .under((viewer, name))
-    .after((viewer, name, window_start))
+  state.sightings.all()
+    .under((viewer, subject.name, name))
+    .after((viewer, subject.name, name, window_start))
     .limit(limit.impressions + 1)
     .count()
 }

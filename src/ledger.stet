@@ -27,6 +27,7 @@ pub fn reserve(edit state: State, id: Str, pick: Pick, viewer: Str, now: Moment)
   state.campaigns.put(pick.campaign, campaign)
   state.hours.put((pick.campaign, hour_of(now)), state.served_in_hour(pick.campaign, now) + 1)
   state.impressions.insert(id, impression)
+  state.add_sightings(id, impression)
   impression
 }
 
@@ -82,6 +83,8 @@ fn close(
 
   closed = Impression { ..pending, status, closes_at: at }
   state.impressions.put(id, closed)
+  state.remove_sightings(id, pending)
+  state.add_sightings(id, closed)
   closed
 }
 

@@ -14,6 +14,7 @@ import ./groups
 import ./impressions
 import ./reports
 import ./state { database }
+import ./upgrade
 
 // Planners are the staff, and may call every route.
 const ad_server_role = 0
@@ -55,6 +56,7 @@ fn main() {
   // Check the settings first, since opening the data may upgrade it, and that can't be undone.
   http_config.validate(host)
   with saved_state.Store = saved_state_disk.open(database, store_options) {
+    database.upkeep().run(() => upgrade.add_missing_sightings())
     cores.each(config.core_count(port), _ => {
       http.serve(
         host,

@@ -5,7 +5,16 @@ part of state
 pub State is saved_state.Stored {
   fn rules(before: State, after: State, edit tx: Tx) {
     // A new table won't compile until it's listed here.
-    State { campaigns, groups, losses: _, impressions, hours, progress } = after
+    State {
+      campaigns,
+      groups,
+      losses: _,
+      impressions,
+      hours,
+      progress,
+      sightings: _,
+      has_all_sightings: _,
+    } = after
 
     none_removed = campaigns.all_changes(before.campaigns, (_, _, campaign) => campaign is not none)
     kept_campaigns = tx.keeps_rule("a campaign is never removed", none_removed)
@@ -145,8 +154,26 @@ pub State is saved_state.Stored {
     })
 
     tx.guard_rule("a viewer's limits are never exceeded", within_limits)
+
+    // These never run. They're about every row, and not just those that the change touched.
+    if not tx.skips_proof {
+      proved require if before.sightings_match() { after.sightings_match() }
+    }
   }
 }
+
+// There's a sighting for each subject of each impression that may have appeared, and no other.
+pub spec fn State.sightings_match(self) -> Bool {
+  every key: Sighting {
+    (@sightings.row(key) is not none)
+      == (@impressions.row(key.4) is some(impression)
+        and impression.status is not :missed
+        and (key == impression.sighting(key.4, :campaign)
+          or key == impression.sighting(key.4, :ad)))
+  }
+}
+
+pub proof fn sightings_match_at_first() { claim State {}.sightings_match() }
 
 fn is_oversold(row: Campaign?) -> Bool {
   row is some(campaign) and campaign.tally.confirmed + campaign.tally.pending > campaign.plan.total

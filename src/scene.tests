@@ -10,10 +10,12 @@ const ad_server_token = "ad-server-token-for-tests"
 // Monday 2027-03-01 at 09:00 UTC. Every scene begins just after it.
 pub const opening = Moment.from_seconds(1_803_891_600)
 
-pub fn with_server(scene: fn()) {
-  tokens = ["PLANNER_TOKENS=pat:{planner_token}", "AD_SERVER_TOKENS=edge:{ad_server_token}"]
-  scenarios.run(main.main, settings: tokens, scene)
-}
+pub const token_settings: List<Text> = [
+  "PLANNER_TOKENS=pat:{planner_token}",
+  "AD_SERVER_TOKENS=edge:{ad_server_token}",
+]
+
+pub fn with_server(scene: fn()) { scenarios.run(main.main, settings: token_settings, scene) }
 
 pub fn planner() -> TestClient {
   as_user("pat").with_header("authorization", "Bearer {planner_token}")

@@ -51,19 +51,29 @@ pub data Impression {
   status: Status,
 }
 
-// The impressions that may have appeared, by viewer, the name of what they saw, and `closes_at`.
-pub type SeenIndex = store.Index<(Text, Text, Moment)>
-
-pub data ImpressionIndexes { expires: store.Due, seen_campaign: SeenIndex, seen_ad: SeenIndex }
+pub data ImpressionIndexes { expires: store.Due }
 
 pub ImpressionIndexes is store.Indexes<Text, Impression> {
   fn add_keys(edit self, _id: Text, impression: Impression) {
     if impression.status is :pending { @expires.add(impression.closes_at) }
-    if impression.status is not :missed {
-      @seen_campaign.add((impression.viewer, impression.campaign, impression.closes_at))
-      @seen_ad.add((impression.viewer, impression.ad, impression.closes_at))
-    }
   }
+}
+
+// What a viewer has seen, as a limit counts it. These names are stored.
+pub type Subject = campaign | ad
+
+pub fn Impression.name_of(self, subject: Subject) -> Str {
+  match subject {
+    :campaign => @campaign
+    :ad => @ad
+  }
+}
+
+// An impression's viewer, a Subject, its name for that subject, its `closes_at` and its id.
+pub type Sighting = (Text, Text, Text, Moment, Text)
+
+pub fn Impression.sighting(self, id: Str, subject: Subject) -> Sighting {
+  (@viewer, subject.name, @name_of(subject), @closes_at, id)
 }
 
 // How far one viewer has come in one campaign. Only a rotation uses `next_turn`.
@@ -86,6 +96,12 @@ pub type State {
   pub hours: store.Table<(Text, Int), Size, store.OnDisk> = store.Table(),
   // By viewer and campaign.
   pub progress: store.Table<(Text, Text), Progress, store.OnDisk> = store.Table(),
+  // Two for each impression that may have appeared. This is a table and not an index, since a proof
+  // can't see into an index on disk.
+  pub sightings: store.Table<Sighting, (), store.OnDisk> = store.Table(),
+  // This is false until upgrade.stet has gone through any impressions that are older than that
+  // table.
+  pub has_all_sightings: Bool = false,
 }
 
 pub State is store.Tables
@@ -105,4 +121,15 @@ pub fn State.served_in_hour(self, campaign: Str, time: Moment) -> Size {
 
 pub fn State.progress_of(self, viewer: Str, campaign: Str) -> Progress {
   @progress.get((viewer, campaign)) else Progress {}
+}
+
+pub fn State.add_sightings(edit self, id: Str, impression: Impression) {
+  if impression.status is :missed { return }
+  @sightings.put(impression.sighting(id, :campaign), ())
+  @sightings.put(impression.sighting(id, :ad), ())
+}
+
+pub fn State.remove_sightings(edit self, id: Str, impression: Impression) {
+  @sightings.remove(impression.sighting(id, :campaign))
+  @sightings.remove(impression.sighting(id, :ad))
 }

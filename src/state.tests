@@ -26,14 +26,9 @@ fn rule_against(before: State, change: fn(edit State), now: Moment = opening) ->
 fn State.force_second(edit self, position: Size = 0) {
   first = @impressions.get("1") else panic("there's a first")
   ad = (@campaigns.get("spring") else panic("there's a campaign")).plan.ads[position]
-  @impressions.insert("2", Impression {
-    ..first,
-    ad,
-    position,
-    closes_at: deadline,
-    status: :pending,
-  })
-
+  second = Impression { ..first, ad, position, closes_at: deadline, status: :pending }
+  @impressions.insert("2", second)
+  @add_sightings("2", second)
   _ = @campaigns.update("spring", campaign => { campaign.tally.pending += 1 })
   _ = @progress.update(("ann", "spring"), progress => { progress.tally.pending += 1 })
   @hours.put(("spring", hour_of(opening)), 2)
