@@ -17,6 +17,10 @@ pub fn choose(state: State, viewer: Str, now: Moment) -> Choice {
       and eligibility.may_show(state, pick.campaign, viewer, pick.position, now)
   }
 
+  claim if state.sightings_match() and result.pick is some(pick) {
+    eligibility.viewer_has_room(state, pick.campaign, viewer, pick.position, now)
+  }
+
   var visit = Visit(viewer, now), passed_over = List<(Text, Obstacle)>()
   for contender in ranked_contenders(state, now) {
     match visit.offer_from(state, contender.name) {

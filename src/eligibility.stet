@@ -29,9 +29,23 @@ pub type Visit { viewer: Text, now: Moment, group_has_room: Map<Text, Bool> = Ma
 
 pub fn Visit.new(viewer: Str, now: Moment) -> Visit { Visit { viewer, now } }
 
+// What it remembers is true of this state.
+pub spec fn Visit.agrees_with(self, state: State) -> Bool {
+  not state.sightings_match() or every name, has_room in @group_has_room {
+    state.groups.row(name) is some(group)
+      and has_room
+        == exposure.fits(state, @viewer, :ad, group.ads, group.viewer_limits, @now, more: 1)
+  }
+}
+
 // Returns the ad that the campaign would show, or the first limit that stops it.
 pub fn Visit.offer_from(edit self, state: State, campaign: Str) -> Offer {
+  proved require @agrees_with(state)
+  claim @agrees_with(state)
   claim if result is :ad(position) { may_show(state, campaign, @viewer, position, @now) }
+  claim if state.sightings_match() and result is :ad(position) {
+    viewer_has_room(state, campaign, @viewer, position, @now)
+  }
 
   plan = (state.campaigns.get(campaign) else panic("a contender exists")).plan
   if state.served_in_hour(campaign, @now) >= plan.hourly_ceiling {
@@ -69,8 +83,27 @@ pub spec fn may_show(state: State, campaign: Str, viewer: Str, position: Int, no
   }
 }
 
+pub spec fn viewer_has_room(
+  state: State,
+  campaign: Str,
+  viewer: Str,
+  position: Int,
+  now: Moment,
+) -> Bool {
+  plan = state.campaigns.row(campaign)?.plan else return false
+  ad = plan.ads.get(position) else return false
+  exposure.fits(state, viewer, :campaign, [campaign], plan.viewer_limits, now, more: 1)
+    and exposure.fits_groups(state, viewer, ad, now, more: 1)
+}
+
 // Returns the name of a group of this ad's that has no room left for the viewer.
 fn Visit.full_group_of(edit self, state: State, ad: Str) -> Text? {
+  proved require @agrees_with(state)
+  claim @agrees_with(state)
+  claim if state.sightings_match() {
+    (result is none) == exposure.fits_groups(state, @viewer, ad, @now, more: 1)
+  }
+
   for row in state.groups.all_with_key(it => it.ad, ad) {
     has_room = @group_has_room.get_or_insert_by(row.key(), () => {
       exposure.group_usage(state, @viewer, row.value(), @now) is :has_room

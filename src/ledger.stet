@@ -2,10 +2,15 @@
 import error
 import ./choice { Pick }
 import ./eligibility { Obstacle }
-import ./state { Impression, Loss, State, Status, hour_of }
+import ./exposure
+import ./state { Impression, Loss, State, Status, hour_of, keeps_viewer_limits }
 
 // Records a pending impression of the ad that was picked.
 pub fn reserve(edit state: State, id: Str, pick: Pick, viewer: Str, now: Moment) -> Impression {
+  claim if eligibility.viewer_has_room(old state, pick.campaign, viewer, pick.position, now) {
+    keeps_viewer_limits(old state, state, now)
+  }
+
   var campaign = state.campaigns.get(pick.campaign) else panic("a picked campaign exists")
   impression = Impression {
     campaign: pick.campaign,
@@ -28,6 +33,7 @@ pub fn reserve(edit state: State, id: Str, pick: Pick, viewer: Str, now: Moment)
   state.hours.put((pick.campaign, hour_of(now)), state.served_in_hour(pick.campaign, now) + 1)
   state.impressions.insert(id, impression)
   state.add_sightings(id, impression)
+  proof exposure.room_is_enough(old state, state, id, viewer, pick.campaign, now)
   impression
 }
 

@@ -64,3 +64,7 @@ pub type DistinctAds = Ads where Set.of(it).size == it.size, "can't list an ad t
 // Near-identical ads. The limits are on all of them together, whichever campaigns show them.
 pub data Group { ads: DistinctAds, viewer_limits: Limits }
 pub Group is Json
+
+pub spec fn Group.lists(self, ad: Str) -> Bool {
+  any listed in @ads { listed == ad }
+}

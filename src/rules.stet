@@ -142,7 +142,7 @@ pub State is saved_state.Stored {
     kept_unspoiled = tx.keeps_rule("no campaign spoils another's story", none_spoiled)
     proved require kept_unspoiled
 
-    // This one isn't proved, since a proof can't see into the index of a table on disk.
+    // This counts with the same code as the choice does. Its proof, below, counts the impressions.
     within_limits = impressions.all_changes(before.impressions, (_, old_row, new_row) => {
       (none, some(impression)) = (old_row, new_row) else return true
       limits = (campaigns.get(impression.campaign) else return false).plan.viewer_limits
@@ -158,6 +158,7 @@ pub State is saved_state.Stored {
     // These never run. They're about every row, and not just those that the change touched.
     if not tx.skips_proof {
       proved require if before.sightings_match() { after.sightings_match() }
+      proved require if before.sightings_match() { keeps_viewer_limits(before, after, tx.now) }
     }
   }
 }
@@ -174,6 +175,25 @@ pub spec fn State.sightings_match(self) -> Bool {
 }
 
 pub proof fn sightings_match_at_first() { claim State {}.sightings_match() }
+
+// Each new impression leaves its viewer within the limits of its campaign, and of its ad's groups.
+pub spec fn keeps_viewer_limits(before: State, after: State, now: Moment) -> Bool {
+  every id: Text {
+    if before.impressions.row(id) is none and after.impressions.row(id) is some(new) {
+      after.campaigns.row(new.campaign) is some(campaign)
+        and exposure.fits(
+          after,
+          new.viewer,
+          :campaign,
+          [new.campaign],
+          campaign.plan.viewer_limits,
+          now,
+          more: 0,
+        )
+        and exposure.fits_groups(after, new.viewer, new.ad, now, more: 0)
+    }
+  }
+}
 
 fn is_oversold(row: Campaign?) -> Bool {
   row is some(campaign) and campaign.tally.confirmed + campaign.tally.pending > campaign.plan.total

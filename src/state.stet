@@ -30,6 +30,8 @@ pub data GroupIndexes { ad: store.Index<Text> }
 
 pub GroupIndexes is store.Indexes<Text, Group> {
   fn add_keys(edit self, _name: Text, group: Group) {
+    claim every ad: Text { @ad.has(ad) == ((old @ad).has(ad) or group.lists(ad)) }
+
     for ad in group.ads { @ad.add(ad) }
   }
 }
