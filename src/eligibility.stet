@@ -47,6 +47,10 @@ pub fn Visit.offer_from(edit self, state: State, campaign: Str) -> Offer {
     viewer_has_room(state, campaign, @viewer, position, @now)
   }
 
+  claim if state.sightings_match() {
+    (result is :ad(_)) == has_ad_for(state, campaign, @viewer, @now)
+  }
+
   plan = (state.campaigns.get(campaign) else panic("a contender exists")).plan
   if state.served_in_hour(campaign, @now) >= plan.hourly_ceiling {
     return :blocked(:hourly_ceiling)
@@ -69,7 +73,26 @@ pub fn Visit.offer_from(edit self, state: State, campaign: Str) -> Offer {
     if @full_group_of(state, plan.ads[position]) is none { return :ad(position) }
   }
 
+  prove every position in 0..plan.ads.size {
+    positions.has(position) or not may_show(state, campaign, @viewer, position, @now)
+  }
+
+  prove if state.sightings_match() {
+    every position in positions {
+      not viewer_has_room(state, campaign, @viewer, position, @now)
+    }
+  }
+
   :blocked(:group_limit(full_group))
+}
+
+// The campaign has an ad that no limit keeps from this viewer.
+pub spec fn has_ad_for(state: State, campaign: Str, viewer: Str, now: Moment) -> Bool {
+  plan = state.campaigns.row(campaign)?.plan else return false
+  any position in 0..plan.ads.size {
+    may_show(state, campaign, viewer, position, now)
+      and viewer_has_room(state, campaign, viewer, position, now)
+  }
 }
 
 // The hour has room, and if the ad is a chapter, it's the viewer's next.

@@ -11,7 +11,15 @@ pub fn next_chapter(plan: Plan, progress: Progress) -> Size? {
 
 // Returns the position of every ad, starting after the one that the viewer was last served.
 pub fn turns(plan: Plan, progress: Progress) -> List<Size> {
-  List.filled_by(plan.ads.size, turn => (progress.next_turn + turn) % plan.ads.size)
+  claim every position in 0..plan.ads.size { result.has(position) }
+
+  positions: List<Size> =
+    List.filled_by(plan.ads.size, turn => (progress.next_turn + turn) % plan.ads.size)
+  prove every position in 0..plan.ads.size { positions.has(position) } by {
+    prove positions[(position - progress.next_turn).floor_mod(plan.ads.size)] == position
+  }
+
+  positions
 }
 
 // Returns whether this plan for the campaign would spoil another's story, or be spoiled by another.
