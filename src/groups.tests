@@ -1,3 +1,4 @@
+import tasks
 import server/scenarios { move_clock }
 import ./plan { Plan }
 import ./scene { add_campaign, add_group, ask, late_plan, planner, watch, with_server }
@@ -12,6 +13,16 @@ test "near-identical ads share a limit across campaigns" {
     expect watch("ann", 2) == "red blue"
     expect ask("ann").status() == 201
     expect watch("ann", 1) == "-" and watch("bo", 1) == "blue"
+  })
+}
+
+test "requests at the same time don't break a limit that two campaigns share" {
+  with_server(() => {
+    add_campaign("north", Plan { ..late_plan(), ads: ["red"] })
+    add_campaign("south", Plan { ..late_plan(), ads: ["red", "blue"] })
+    add_group("cars", ["red", "blue"], per_hour: 2)
+    statuses = simulate(only: [], () => tasks.map_index(3, _ => ask("ann").status()))
+    expect statuses.sorted() == [201, 201, 204]
   })
 }
 

@@ -42,15 +42,34 @@ fn view(id: Str, impression: Impression) -> ImpressionView {
 // Choosing and reserving are one change, so two requests can't both take the last of anything.
 fn serve_ad(caller: SignedIn<Text>, request: Request, question: Question) -> Response {
   database.write(request, caller, (state, tx) => {
-    chosen = choice.choose(state, question.viewer, tx.now)
-    for (campaign, obstacle) in chosen.passed_over {
-      ledger.record_loss(edit state, campaign, obstacle, tx.now)
-    }
-
-    pick = chosen.pick else return http.empty(204)
-    id = tx.new_id()
-    http.json_of(201, view(id, ledger.reserve(edit state, id, pick, question.viewer, tx.now)))
+    served = serve(edit state, edit tx, question.viewer) else return http.empty(204)
+    http.json_of(201, served)
   })
+}
+
+fn serve(edit state: State, edit tx: Tx, viewer: Str) -> ImpressionView? {
+  claim if (old state).sightings_match() {
+    choice.is_winner(old state, result?.campaign, viewer, old tx.now)
+  }
+
+  // The ad that's handed out is the one that the rules saw, as a new impression for this viewer.
+  claim if result is some(reply) {
+    (old state).impressions.row(reply.id) is none
+      and state.impressions.row(reply.id) is some(saved)
+      and saved.viewer == viewer
+      and saved.campaign == reply.campaign
+      and saved.ad == reply.ad
+      and reply.confirm_by == saved.closes_at
+  }
+
+  chosen = choice.choose(state, viewer, tx.now)
+  for (campaign, obstacle) in chosen.passed_over {
+    ledger.record_loss(edit state, campaign, obstacle, tx.now)
+  }
+
+  pick = try chosen.pick
+  id = tx.new_id()
+  view(id, ledger.reserve(edit state, id, pick, viewer, tx.now))
 }
 
 data Outcome is Json { appeared: Bool }

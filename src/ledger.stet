@@ -39,6 +39,19 @@ pub fn reserve(edit state: State, id: Str, pick: Pick, viewer: Str, now: Moment)
 
 // Records whether the ad appeared. Saying the same thing again changes nothing.
 pub fn record_outcome(edit state: State, id: Str, appeared: Bool, now: Moment) -> Impression {
+  // An outcome that comes in time is never refused, and one that's accepted is the one that's
+  // saved.
+  claim if (old state).impressions.row(id) is some(was)
+      and was.status is :pending
+      and now < was.closes_at {
+    succeeds
+  }
+
+  claim if succeeds {
+    state.impressions.row(id) == result
+      and result.status == if appeared { :confirmed } else { :missed }
+  }
+
   impression = error.found(state.impressions.get(id))
   outcome: Status = if appeared { :confirmed } else { :missed }
   if impression.status == outcome { return impression }
