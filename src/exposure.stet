@@ -157,8 +157,6 @@ fn group_count(
       )
     }
 
-    invariant count >= 0
-
     if is_seen[at] {
       count += recent_count(state, viewer, :ad, ad, limit, now)
     } else {

@@ -39,7 +39,7 @@ pub spec fn airs_at(plan: Plan, now: Moment) -> Bool {
 
 // Returns the weight of the hour that `time` is in.
 fn weight_at(pattern: Pattern, time: Moment) -> Int {
-  claim result == weight_of(pattern, time.ms()) by { cases pattern.size == 24 }
+  claim result == weight_of(pattern, time.ms())
 
   hours = (time.ms() - first_monday.ms()).floor_div(hour_ms)
   pattern[hours.floor_mod(pattern.size)]

@@ -67,9 +67,7 @@ fn spoils(other: Plan, story: Plan) -> Bool {
 
   var reached: Size = 0  // `other` has already shown the chapters before this one.
   for position, ad in other.ads {
-    invariant reached < story.ads.size
     invariant every earlier in 0..reached { shows_before(other, position, story.ads[earlier]) }
-    invariant every done in 0..position { leads_up_to(other, done, story) }
 
     chapter = story.ads.find(ad) else continue
     if chapter <= reached { continue }

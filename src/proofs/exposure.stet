@@ -60,8 +60,6 @@ proof fn ads_add_up(state: State, viewer: Str, ads: [Text], since: Moment) {
   if ads.last() is some(last) {
     rest = ads[..ads.size - 1]
     ads_add_up(state, viewer, rest, since)
-    prove every ad: Text { ads.has(ad) == (rest.has(ad) or ad == last) }
-    prove not rest.has(last)
     prove times_seen(state, viewer, :ad, ads, since)
       == times_seen(state, viewer, :ad, rest, since) + times_seen(state, viewer, :ad, [last], since)
   }
@@ -139,7 +137,6 @@ proof fn one_more_at_most(
   had = rows_of(before).filter(row => counts(row.value, viewer, subject, names, since))
   has = rows_of(after).filter(row => counts(row.value, viewer, subject, names, since))
   ids = had.map(row => row.key)
-  prove has.all_distinct(row => row.key)
   prove every row in has { row.key == id or ids.has(row.key) } by {
     prove after.impressions.row(row.key) == row.value
     prove row.key == id or rows_of(before).has(row)

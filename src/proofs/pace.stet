@@ -13,9 +13,7 @@ spec fn whole_hours(pattern: Pattern, hours: Int) -> Int {
 
 proof fn one_more_hour(pattern: Pattern, hours: Int) {
   claim whole_hours(pattern, hours + 1)
-      == whole_hours(pattern, hours) + pattern[hours.floor_mod(pattern.size)] by {
-    cases pattern.size == 24
-  }
+    == whole_hours(pattern, hours) + pattern[hours.floor_mod(pattern.size)]
 }
 
 proof fn one_more_ms(pattern: Pattern, ms: Int) {
@@ -23,9 +21,7 @@ proof fn one_more_ms(pattern: Pattern, ms: Int) {
 
   hours = ms.floor_div(hour_ms) - 96
   one_more_hour(pattern, hours)
-  prove weight_of(pattern, ms) == pattern[hours.floor_mod(pattern.size)] by {
-    cases pattern.size == 24
-  }
+  prove weight_of(pattern, ms) == pattern[hours.floor_mod(pattern.size)]
 }
 
 proof fn formula_adds_up(pattern: Pattern, from: Int, to: Int) {
