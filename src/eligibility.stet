@@ -106,6 +106,7 @@ pub spec fn may_show(state: State, campaign: Str, viewer: Str, position: Int, no
   }
 }
 
+// The campaign's limits for a viewer allow one more, and so do those of the ad's groups.
 pub spec fn viewer_has_room(
   state: State,
   campaign: Str,

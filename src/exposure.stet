@@ -105,12 +105,21 @@ pub fn campaign_usage(
     (result is :has_room) == fits(state, viewer, :campaign, [campaign], limits, now, more: 1)
   }
 
+  claim if state.sightings_match() {
+    (result is not :exceeded) == fits(state, viewer, :campaign, [campaign], limits, now, more: 0)
+  }
+
   usage(limits, limit => recent_count(state, viewer, :campaign, campaign, limit, now))
 }
 
 pub fn group_usage(state: State, viewer: Str, group: Group, now: Moment) -> Usage {
   claim if state.sightings_match() {
     (result is :has_room) == fits(state, viewer, :ad, group.ads, group.viewer_limits, now, more: 1)
+  }
+
+  claim if state.sightings_match() {
+    (result is not :exceeded)
+      == fits(state, viewer, :ad, group.ads, group.viewer_limits, now, more: 0)
   }
 
   // A viewer has seldom seen many of a large group's ads, so rule the rest out just once.
@@ -132,6 +141,7 @@ spec fn never_saw(state: State, viewer: Str, ad: Str) -> Bool {
   }
 }
 
+// Like `recent_count`, this is only exact until just past the limit.
 fn group_count(
   state: State,
   viewer: Str,
@@ -168,7 +178,7 @@ fn group_count(
   count
 }
 
-fn usage(limits: [Limit], count_for: fn(Limit) -> Int) -> Usage {
+inline fn usage(limits: [Limit], count_for: fn(Limit) -> Int) -> Usage {
   var worst = Usage.has_room
   for limit in limits {
     count = count_for(limit)
