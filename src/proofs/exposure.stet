@@ -140,7 +140,6 @@ proof fn one_more_at_most(
   prove every row in has { row.key == id or ids.has(row.key) } by {
     prove after.impressions.row(row.key) == row.value
     prove row.key == id or rows_of(before).has(row)
-    prove row.key == id or had.has(row)
   }
 
   pigeonhole(has, row => row.key, ids + [id])
