@@ -22,6 +22,19 @@ test "a peak at the end that's over the ceiling" {
   expect unreachable(plan, 0, 0, midnight - 24h) == 1200 - 210 - 600
 }
 
+test "a campaign that's far ahead can't use the hours that it has to sit out" {
+  // Half was delivered before the run was moved, so only its last 1,501 hours can serve.
+  moved = Plan {
+    ..late_plan(),
+    total: 4000,
+    starts: opening,
+    ends: opening + 3000h,
+    hourly_ceiling: 1,
+  }
+
+  expect unreachable(moved, 2000, 0, opening) == 2000 - 1501
+}
+
 test "the longest run is forecast at once" {
   ends = Moment.from_seconds(576_460_752_303)
   plan = Plan { ..late_plan(), total: 1_000_000_000_000, ends, hourly_ceiling: 1 }
