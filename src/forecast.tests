@@ -1,3 +1,4 @@
+import random { Rng }
 import ./scene { late_plan, opening }
 
 test "a ceiling that's too low for the hours that are left" {
@@ -41,6 +42,23 @@ test "the longest run is forecast at once" {
   expect unreachable(plan, 0, 0, opening) == plan.total - (ends - opening).seconds().ceil_div(3600)
 }
 
+// Serves all that the pace and the ceiling allow, in each hour that's left.
+fn left_after_serving(plan: Plan, taken: Size, this_hour: Size, now: Moment) -> Int {
+  var served = taken, time = max(now, plan.starts)
+  while time < plan.ends {
+    hour = time.round_down(1h)
+    next = min(hour + 1h, plan.ends)
+    room = max(plan.hourly_ceiling - if hour <= now { this_hour } else { 0 }, 0)
+    if pace.is_on_air(plan, time) {
+      served += min(pace.standing(plan, served, next - 1ms).behind_by(), room)
+    }
+
+    time = next
+  }
+
+  plan.total - served
+}
+
 type Busy = Int where 0 <= it <= 3
 type Minutes = Int where 0 <= it <= 30_000
 type Ceiling = Int where 1 <= it <= 40
@@ -64,15 +82,32 @@ test "the forecast agrees with serving all that's allowed, hour by hour" (
 
   if not pace.has_airtime(plan) { return }  // The service refuses such a plan.
   now = opening + 1m * asked
-  var served = 0, time = max(now, starts)
-  while time < plan.ends {
-    next = min(time.round_down(1h) + 1h, plan.ends)
-    if pace.is_on_air(plan, time) {
-      served += min(pace.standing(plan, served, next - 1ms).behind_by(), hourly_ceiling)
-    }
+  expect unreachable(plan, 0, 0, now) == left_after_serving(plan, 0, 0, now)
+}
 
-    time = next
+// Returns a run of up to a year, whose ceiling is about as likely to hold it back as not.
+fn some_long_plan(edit rng: Rng) -> Plan {
+  minutes = 1 + rng.below(525_600)
+  starts = opening + 1m * rng.below(10_000)
+  hourly_ceiling = 1 + rng.below(20)
+  Plan {
+    ..late_plan(),
+    total: 1 + rng.below(2 * hourly_ceiling * minutes.ceil_div(60)),
+    starts,
+    ends: starts + 1m * minutes,
+    pattern: List.filled_by([24, 168][rng.below(2)], _ => rng.below(4).pow(2)),
+    hourly_ceiling,
   }
+}
 
-  expect unreachable(plan, 0, 0, now) == 5000 - served
+test "the forecast agrees from any point in a long run, however much is taken" (seed: u64) {
+  var rng = random.new(seed)
+  plan = some_long_plan(edit rng)
+  if not pace.has_airtime(plan) { return }
+  taken = rng.below(plan.total + 1)
+  this_hour = rng.below(plan.hourly_ceiling + 2)
+  for now in [opening, opening + 1ms * rng.below((plan.ends - opening).ms())] {
+    expect unreachable(plan, taken, this_hour, now)
+      == left_after_serving(plan, taken, this_hour, now)
+  }
 }
