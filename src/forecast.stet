@@ -5,7 +5,7 @@ import ./plan { Plan }
 // Returns how many impressions would be left undelivered even with all the viewers that the
 // campaign could use. `this_hour` is how much of the current hour's ceiling is used.
 pub fn unreachable(plan: Plan, taken: Size, this_hour: Size, now: Moment) -> Size {
-  from = max(now, plan.starts)
+  from = first_behind(plan, taken, max(now, plan.starts))
   if from >= plan.ends { return plan.total - taken }
 
   hour = from.round_down(1h)
@@ -22,14 +22,21 @@ pub fn unreachable(plan: Plan, taken: Size, this_hour: Size, now: Moment) -> Siz
   plan.total - Int(most)
 }
 
+// Returns the first time, from `from` on, when more than `taken` are due or the run is over.
+fn first_behind(plan: Plan, taken: Size, from: Moment) -> Moment {
+  ms_left = max((plan.ends - from).micros().ceil_div(1ms.micros()), 0)
+  from
+    + 1ms * ms_left.partition_point(ms => pace.standing(plan, taken, from + 1ms * ms).due <= taken)
+}
+
 // Returns what the ceiling allows from the start of `hour` to the end of the run.
 fn capacity_from(plan: Plan, hour: Moment) -> i128 {
   i128(plan.hourly_ceiling) * pace.hours_on_air(plan.pattern, hour, plan.ends)
 }
 
 // From one week to the next, what's due and what the ceiling allows each change by a fixed amount.
-// So the tightest hour of a long run is in its first or its last week, with a margin for the hours
-// that the run's end cuts short.
+// So once a campaign is behind, its tightest hour is in the first or the last week that's left,
+// with a margin for the hours that the run's end cuts short.
 const hours_at_each_end = 170
 
 fn telling_boundaries(first: Moment, ends: Moment) -> List<Moment> {
