@@ -1,8 +1,10 @@
 import tasks
 import server/scenarios { move_clock, power_loss, start, wait }
+import ./campaigns
 import ./model { sees_too_soon }
 import ./plan { Ads, Order }
 import ./scene { add_campaign, ask, late_plan, opening, put_plan, settle, watch, with_server }
+import ./state { Campaign }
 
 with scenarios
 
@@ -106,6 +108,26 @@ test "a campaign can't be edited into spoiling a story, or a story into being sp
       expect put_plan(name, plan).text_at("error") == "spoils_story"
     }
   })
+}
+
+test "a campaign that has ended doesn't hold back one that ran beside it" {
+  recap = Plan { ..late_plan(), ads: ["c"] }
+  (first, second) = each((three_ads(:story), recap), (recap, three_ads(:story)))
+  with_server(() => {
+    add_campaign("first", Plan { ..first, ends: opening + 1h })
+    expect put_plan("second", second).text_at("error") == "spoils_story"
+    move_clock(1h)
+    add_campaign("second", second)
+  })
+}
+
+test "a spoiler that the first release let in can be stopped" {
+  var state = State {}
+  shortcut = Plan { ..three_ads(:story), ads: ["a", "c"] }
+  state.campaigns.insert("saga", Campaign { plan: Plan { ..shortcut, ads: ["a", "b", "a", "c"] } })
+  state.campaigns.insert("shortcut", Campaign { plan: shortcut })
+  stopped = Plan { ..shortcut, ends: opening }
+  expect campaigns.save_plan(edit state, "shortcut", stopped) succeeds
 }
 
 // Returns every list of one to four ads that can be made from three.
