@@ -17,15 +17,23 @@ fn show(_: Staff<Text>, request: Request, name: Name) -> Plan {
 }
 
 fn put(planner: Staff<Text>, request: Request, name: Name, plan: Plan) -> Response {
-  database.write(request, planner, (state, _) => {
+  database.write(request, planner, (state, tx) => {
     status: u16 = if state.campaigns.has(name) { 200 } else { 201 }
-    save_plan(edit state, name, plan)
+    save_plan(edit state, name, plan, tx.now)
     http.json_of(status, plan)
   })
 }
 
 // Adds a campaign, or replaces its plan.
-pub fn save_plan(edit state: State, name: Name, plan: Plan) {
+pub fn save_plan(edit state: State, name: Name, plan: Plan, now: Moment) {
+  // A plan is only refused for a harm that it would do.
+  claim succeeds
+    == (pace.has_airtime(plan)
+      and suits_what_was_served((old state).campaigns.row(name), plan)
+      and sequence.keeps_stories_in_order(old state, name, plan, now))
+  claim if succeeds { state.campaigns.row(name)?.plan == plan }
+  claim state.campaigns.differs_only_at((old state).campaigns, name)
+
   if not pace.has_airtime(plan) {
     fail error.bad_request("The run needs some time whose weight isn't 0.", code: "empty_run")
   }
@@ -45,7 +53,7 @@ pub fn save_plan(edit state: State, name: Name, plan: Plan) {
     )
   }
 
-  if sequence.clashes_with_another(state, name, plan) {
+  if sequence.clashes_with_another(state, name, plan, now) {
     fail error.conflict(
       "One campaign would show another's chapter out of order.",
       code: "spoils_story",
@@ -54,4 +62,12 @@ pub fn save_plan(edit state: State, name: Name, plan: Plan) {
 
   campaign.plan = plan
   state.campaigns.put(name, campaign)
+}
+
+spec fn suits_what_was_served(campaign: Campaign?, plan: Plan) -> Bool {
+  Campaign { plan: was, tally } = campaign else return true
+  taken = tally.confirmed + tally.pending
+  taken <= plan.total
+    and (taken == 0
+      or (plan.order == was.order and (was.order is :rotation or plan.ads == was.ads)))
 }

@@ -65,8 +65,8 @@ pub fn sees_too_soon(seen: Ads, chapters: Ads) -> Bool {
   false
 }
 
-fn gives_away(other: Plan, story: Plan) -> Bool {
-  overlaps = max(other.starts, story.starts) < min(other.ends, story.ends)
+fn Model.gives_away(self, other: Plan, story: Plan) -> Bool {
+  overlaps = max(@now, max(other.starts, story.starts)) < min(other.ends, story.ends)
   if story.order is :rotation or not overlaps { return false }
   if other.order is :rotation { return other.ads.any(ad => sees_too_soon([ad], story.ads)) }
   sees_too_soon(other.ads, story.ads)
@@ -83,7 +83,7 @@ pub fn Model.save_plan(edit self, name: Str, plan: Plan) -> Text? {
   }
 
   for other_name, other in @plans {
-    if other_name != name and (gives_away(other, plan) or gives_away(plan, other)) {
+    if other_name != name and (@gives_away(other, plan) or @gives_away(plan, other)) {
       return "spoils_story"
     }
   }

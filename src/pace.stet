@@ -76,7 +76,12 @@ fn traffic_since_start(plan: Plan, time: Moment) -> i128 {
 }
 
 // Returns whether the run has any time whose weight isn't 0.
-pub fn has_airtime(plan: Plan) -> Bool { traffic_since_start(plan, plan.ends) > 0 }
+pub fn has_airtime(plan: Plan) -> Bool {
+  claim result == (traffic(plan.pattern, plan.starts.ms(), plan.ends.ms()) > 0)
+
+  proof formula_adds_up(plan.pattern, plan.ends.ms(), plan.starts.ms())
+  traffic_since_start(plan, plan.ends) > 0
+}
 
 // Returns the total's share for the traffic that has passed by `time`, rounded up.
 pub fn due_by(plan: Plan, time: Moment) -> Size {

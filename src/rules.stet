@@ -136,7 +136,7 @@ pub State is saved_state.Stored {
     none_spoiled = campaigns.all_changes(before.campaigns, (name, old_row, new_row) => {
       plan = (new_row else return true).plan
       (old_row is some(was) and was.plan == plan)
-        or not sequence.clashes_with_another(after, name, plan)
+        or not sequence.clashes_with_another(after, name, plan, tx.now)
     })
 
     kept_unspoiled = tx.keeps_rule("no campaign spoils another's story", none_spoiled)

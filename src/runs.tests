@@ -59,8 +59,10 @@ fn Run.change_plan(edit self) {
     plan = Plan { ..plan, order: was.order, ads: was.ads }
   }
 
-  refusal = @model.save_plan(name, plan) else return campaigns.save_plan(edit @state, name, plan)
-  expect campaigns.save_plan(edit @state, name, plan) fails e and e.client_code() == refusal
+  refusal = @model.save_plan(name, plan)
+    else return campaigns.save_plan(edit @state, name, plan, @model.now)
+  expect campaigns.save_plan(edit @state, name, plan, @model.now) fails e
+    and e.client_code() == refusal
   @refusals.add(refusal)
 }
 

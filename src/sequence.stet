@@ -23,12 +23,8 @@ pub fn turns(plan: Plan, progress: Progress) -> List<Size> {
 }
 
 // Returns whether this plan for the campaign would spoil another's story, or be spoiled by another.
-pub fn clashes_with_another(state: State, name: Str, plan: Plan) -> Bool {
-  claim result == not every other_name: Text {
-    if other_name != name and state.campaigns.row(other_name) is some(other) {
-      respects(other.plan, story: plan) and respects(plan, story: other.plan)
-    }
-  }
+pub fn clashes_with_another(state: State, name: Str, plan: Plan, now: Moment) -> Bool {
+  claim result == not keeps_stories_in_order(state, name, plan, now)
 
   state.campaigns.all_by(it => it.ends).after(plan.starts).keys().any(other_name => {
     other = state.campaigns.get(other_name) else panic("an index only has rows that exist")
@@ -36,11 +32,23 @@ pub fn clashes_with_another(state: State, name: Str, plan: Plan) -> Bool {
   })
 }
 
-// If the two runs overlap, `other` only shows a chapter of the story after all the earlier ones.
-pub spec fn respects(other: Plan, story: Plan) -> Bool {
+pub spec fn keeps_stories_in_order(state: State, name: Str, plan: Plan, now: Moment) -> Bool {
+  every other_name: Text {
+    if other_name != name and state.campaigns.row(other_name) is some(other) {
+      every time: Moment {
+        if time >= now and runs_at(plan, time) and runs_at(other.plan, time) {
+          respects(other.plan, story: plan) and respects(plan, story: other.plan)
+        }
+      }
+    }
+  }
+}
+
+spec fn runs_at(plan: Plan, time: Moment) -> Bool { plan.starts <= time < plan.ends }
+
+// `other` only shows a chapter of the story after all the earlier ones.
+spec fn respects(other: Plan, story: Plan) -> Bool {
   story.order is :rotation
-    or other.ends <= story.starts
-    or story.ends <= other.starts
     or every position in 0..other.ads.size { leads_up_to(other, position, story) }
 }
 
@@ -59,7 +67,8 @@ spec fn shows_before(plan: Plan, position: Int, ad: Str) -> Bool {
 // Returns whether, during the story's run, `other` could show one of its chapters without all of
 // those that come before.
 fn spoils(other: Plan, story: Plan) -> Bool {
-  claim result == not respects(other, story)
+  claim result
+    == (other.ends > story.starts and story.ends > other.starts and not respects(other, story))
 
   if not story.order.is_story or other.ends <= story.starts or story.ends <= other.starts {
     return false

@@ -127,7 +127,7 @@ test "a spoiler that the first release let in can be stopped" {
   state.campaigns.insert("saga", Campaign { plan: Plan { ..shortcut, ads: ["a", "b", "a", "c"] } })
   state.campaigns.insert("shortcut", Campaign { plan: shortcut })
   stopped = Plan { ..shortcut, ends: opening }
-  expect campaigns.save_plan(edit state, "shortcut", stopped) succeeds
+  expect campaigns.save_plan(edit state, "shortcut", stopped, opening) succeeds
 }
 
 // Returns every list of one to four ads that can be made from three.
