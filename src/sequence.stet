@@ -22,13 +22,18 @@ pub fn turns(plan: Plan, progress: Progress) -> List<Size> {
   positions
 }
 
-// Returns whether this plan for the campaign would spoil another's story, or be spoiled by another.
+// Returns whether this plan for the campaign would spoil another's story, or be spoiled by another,
+// at some time from now on when both are running.
 pub fn clashes_with_another(state: State, name: Str, plan: Plan, now: Moment) -> Bool {
   claim result == not keeps_stories_in_order(state, name, plan, now)
 
-  state.campaigns.all_by(it => it.ends).after(plan.starts).keys().any(other_name => {
+  from = max(now, plan.starts)
+  state.campaigns.all_by(it => it.ends).after(from).keys().any(other_name => {
     other = state.campaigns.get(other_name) else panic("an index only has rows that exist")
-    other_name != name and (spoils(other.plan, story: plan) or spoils(plan, story: other.plan))
+    will_overlap = max(from, other.plan.starts) < min(plan.ends, other.plan.ends)
+    other_name != name
+      and will_overlap
+      and (spoils(other.plan, story: plan) or spoils(plan, story: other.plan))
   })
 }
 
@@ -64,16 +69,11 @@ spec fn shows_before(plan: Plan, position: Int, ad: Str) -> Bool {
   plan.order is not :rotation and any earlier in 0..position { plan.ads.get(earlier) == ad }
 }
 
-// Returns whether, during the story's run, `other` could show one of its chapters without all of
-// those that come before.
+// Returns whether `other` could show one of the story's chapters without all that come before.
 fn spoils(other: Plan, story: Plan) -> Bool {
-  claim result
-    == (other.ends > story.starts and story.ends > other.starts and not respects(other, story))
+  claim result == not respects(other, story)
 
-  if not story.order.is_story or other.ends <= story.starts or story.ends <= other.starts {
-    return false
-  }
-
+  if not story.order.is_story { return false }
   var reached: Size = 0  // `other` has already shown the chapters before this one.
   for position, ad in other.ads {
     invariant every earlier in 0..reached { shows_before(other, position, story.ads[earlier]) }
