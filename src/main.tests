@@ -1,6 +1,6 @@
 import server/access_test { Customer }
 import server/request_search
-import server/scenarios { anonymous }
+import server/scenarios { anonymous, checkpoint, kill, start }
 import ./plan { Plan }
 import ./scene { ad_server, add_campaign, add_group, ask, late_plan, planner, settle, with_server }
 
@@ -31,6 +31,17 @@ test "asking for an ad or confirming one takes a token" {
   with_server(() => {
     expect anonymous().post("/impressions", `{"viewer":"ann"}`).status() == 401
     expect anonymous().put("/impressions/1/outcome", `{"appeared":true}`).status() == 401
+  })
+}
+
+test "it won't start if an ad server's token is a planner's too" {
+  with_server(() => {
+    kill()
+    since = checkpoint()
+    token = "one-token-in-both-settings"
+    start(["PLANNER_TOKENS=pat:{token}", "AD_SERVER_TOKENS=edge:{token}"])
+    expect since.exit_codes() == [2] and since.was_logged("AD_SERVER_TOKENS")
+    expect not since.was_logged(token)
   })
 }
 
