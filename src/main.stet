@@ -48,6 +48,10 @@ fn main() {
   port = settings.port("PORT") else 8080
   planners = config.tokens_from_env("PLANNER_TOKENS")
   ad_servers = config.tokens_from_env("AD_SERVER_TOKENS")
+  if ad_servers.overlaps(planners) {
+    fail settings.invalid("AD_SERVER_TOKENS", "has a token that's in PLANNER_TOKENS too")
+  }
+
   http_config = http.Config { max_body: 65_536, staff_role: planner_role }
 
   // An ad server may send an idempotency key with every request of a busy day.
