@@ -1,7 +1,9 @@
 import tasks
-import server/scenarios { Reply, kill, move_clock, start, wait }
+import server/scenarios { Reply, kill, move_clock, set_disk_fault, start, wait }
 import ./plan { Plan }
-import ./scene { ad_server, add_campaign, ask, count_served, late_plan, settle, with_server }
+import ./scene {
+  ad_server, add_campaign, ask, count_served, late_plan, planner, settle, with_server,
+}
 
 with scenarios
 
@@ -65,5 +67,21 @@ test "of two opposite outcomes at once, only one is recorded" {
     statuses = simulate(only: [], () => tasks.map_index(2, i => settle(served, i == 0).status()))
     expect statuses.sorted() == [200, 409]
     expect count_served(2) == if statuses[0] == 200 { 0 } else { 1 }
+  })
+}
+
+fn count_pending(campaign: Str) -> Int { planner().get("/reports/{campaign}").int_at("pending") }
+
+test "a rush of unanswered impressions expires as fast as it was served" {
+  with_server(() => {
+    add_campaign("spring", late_plan())
+    set_disk_fault(:slow(1s))
+    began = Clock.monotonic()
+    expect tasks.map_index(400, i => ask("viewer-{i}").status()).all(status => status == 201)
+    serving_took = Clock.monotonic() - began
+
+    move_clock(5m)
+    wait(serving_took + 3s)
+    expect count_pending("spring") == 0
   })
 }
