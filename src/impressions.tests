@@ -72,16 +72,35 @@ test "of two opposite outcomes at once, only one is recorded" {
 
 fn count_pending(campaign: Str) -> Int { planner().get("/reports/{campaign}").int_at("pending") }
 
+fn serve_at_once(viewers: Size) {
+  expect tasks.map_index(viewers, i => ask("viewer-{i}").status()).all(status => status == 201)
+}
+
 test "a rush of unanswered impressions expires as fast as it was served" {
   with_server(() => {
     add_campaign("spring", late_plan())
     set_disk_fault(:slow(1s))
     began = Clock.monotonic()
-    expect tasks.map_index(400, i => ask("viewer-{i}").status()).all(status => status == 201)
+    serve_at_once(400)
     serving_took = Clock.monotonic() - began
 
     move_clock(5m)
     wait(serving_took + 3s)
     expect count_pending("spring") == 0
+  })
+}
+
+test "whatever the traffic and the disk, no impression stays pending long after its deadline" {
+  set_time_limit(120s)
+  (crowds, sync) = (each(1, 12), each(20ms, 250ms))
+  with_server(() => {
+    add_campaign("brief", Plan { ..late_plan(), confirm_within_seconds: 1 })
+    add_campaign("usual", Plan { ..late_plan(), total: 10_000 })
+    set_disk_fault(:slow(sync))
+    for _ in 0..crowds { serve_at_once(50) }
+
+    move_clock(5m)
+    wait(3s)
+    expect count_pending("brief") == 0 and count_pending("usual") == 0
   })
 }
