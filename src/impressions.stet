@@ -80,4 +80,11 @@ fn put_outcome(caller: SignedIn<Text>, request: Request, id: Str, outcome: Outco
   })
 }
 
-fn expire(edit state: State, edit tx: Tx, id: Str) { ledger.expire(edit state, id, tx.now) }
+// The job waits for the disk after each change, while all of the 512 requests that may run at once
+// can share one such wait. To keep ahead of them, each change also expires others that are overdue.
+const expiry_batch_size = 1000
+
+fn expire(edit state: State, edit tx: Tx, id: Str) {
+  ledger.expire(edit state, id, tx.now)
+  ledger.expire_overdue(edit state, tx.now, expiry_batch_size)
+}

@@ -70,6 +70,19 @@ test "of two opposite outcomes at once, only one is recorded" {
   })
 }
 
+test "an outcome that races with its deadline is either recorded or refused" {
+  with_server(() => {
+    add_campaign("spring", Plan { ..late_plan(), total: 3 })
+    expect count_served(2) == 2
+    served = ask("ann")
+    (reply, _) =
+      simulate(only: [], () => tasks.all(() => settle(served, true), () => move_clock(5m)))
+    wait(3s)
+    expect reply.status() == 200 or reply.text_at("error") == "expired"
+    expect count_served(4) == if reply.status() == 200 { 2 } else { 3 }
+  })
+}
+
 fn count_pending(campaign: Str) -> Int { planner().get("/reports/{campaign}").int_at("pending") }
 
 fn serve_at_once(viewers: Size) {

@@ -77,6 +77,22 @@ pub fn expire(edit state: State, id: Str, now: Moment) {
   _ = close(edit state, id, impression, :expired, impression.closes_at)
 }
 
+// Does the same for up to `most` of them, starting with the longest overdue.
+pub fn expire_overdue(edit state: State, now: Moment, most: Size) {
+  overdue = state.impressions.all_by(it => it.expires.index).through(now).limit(most).keys()
+  for id in overdue {
+    invariant every name: Text {
+      state.campaigns.row(name)?.plan == (old state).campaigns.row(name)?.plan
+    }
+
+    invariant every other: Text {
+      (state.impressions.row(other) is none) == ((old state).impressions.row(other) is none)
+    }
+
+    expire(edit state, id, now)
+  }
+}
+
 fn close(
   edit state: State,
   id: Str,

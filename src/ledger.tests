@@ -19,3 +19,17 @@ test "an impression isn't expired if the clock has been set back to before its d
   expire(edit state, "1", opening + 5m)
   expect state.impressions.get("1") == Impression { ..pending, status: :expired }
 }
+
+test "a batch expires the longest overdue first, and none that still has time" {
+  var state = State {}
+  state.campaigns.insert("spring", Campaign { plan: late_plan() })
+  for (id, age) in [("a", 5m - 1ms), ("b", 5m), ("c", 9m), ("d", 7m)] {
+    _ = reserve(edit state, id, Pick { campaign: "spring", position: 0 }, "ann", opening - age)
+  }
+
+  for expected in ["a b", "a", "a"] {
+    expire_overdue(edit state, opening, most: 2)
+    pending = state.impressions.all().to_list().filter(row => row.1.status is :pending)
+    expect pending.map(row => row.0).join(" ") == expected
+  }
+}
