@@ -19,9 +19,14 @@ spec fn counts(
   since: Moment,
 ) -> Bool {
   impression.viewer == viewer
-    and names.has(impression.name_of(subject))
+    and is_of(impression, subject, names)
     and impression.status is not :missed
     and impression.closes_at > since
+}
+
+// This doesn't call `name_of`, or a slip there would change the claims along with the code.
+spec fn is_of(impression: Impression, subject: Subject, names: [Text]) -> Bool {
+  names.has(if subject is :campaign { impression.campaign } else { impression.ad })
 }
 
 spec fn rows_of(state: State) -> [MapEntry<Text, Impression>] {
@@ -82,7 +87,7 @@ pub proof fn no_period_holds_too_many(
   claim if Moment.epoch() <= now < end {
     limit.impressions >= rows_of(state).count(row => {
       row.value.viewer == viewer
-        and names.has(row.value.name_of(subject))
+        and is_of(row.value, subject, names)
         and row.value.status is :pending | :confirmed | :expired
         and row.value.served_at < end
         and row.value.closes_at >= start

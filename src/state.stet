@@ -64,7 +64,7 @@ pub ImpressionIndexes is store.Indexes<Text, Impression> {
 // What a viewer has seen, as a limit counts it. These names are stored.
 pub type Subject = campaign | ad
 
-pub fn Impression.name_of(self, subject: Subject) -> Str {
+fn Impression.name_of(self, subject: Subject) -> Str {
   match subject {
     :campaign => @campaign
     :ad => @ad
