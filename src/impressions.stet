@@ -62,6 +62,21 @@ fn serve(edit state: State, edit tx: Tx, viewer: Str) -> ImpressionView? {
       and reply.confirm_by == saved.closes_at
   }
 
+  // A story's reply numbers the chapter after the viewer's confirmed ones. A rotation's has none.
+  claim if result is some(reply) and (old state).campaigns.row(reply.campaign) is some(campaign) {
+    seen = (old state).progress.row((viewer, reply.campaign))?.tally.confirmed else 0
+    match campaign.plan.order {
+      :rotation => reply.chapter is none
+      :story | :looping_story =>
+        reply.chapter is some(chapter) and chapter - 1 == seen % campaign.plan.ads.size
+    }
+  }
+
+  // Asking never settles an impression, or takes one that isn't handed out.
+  claim every other: Text {
+    result?.id == other or state.impressions.row(other) == (old state).impressions.row(other)
+  }
+
   chosen = choice.choose(state, viewer, tx.now)
   for (campaign, obstacle) in chosen.passed_over {
     ledger.record_loss(edit state, campaign, obstacle, tx.now)
@@ -85,6 +100,12 @@ fn put_outcome(caller: SignedIn<Text>, request: Request, id: Str, outcome: Outco
 const expiry_batch_size = 1000
 
 fn expire(edit state: State, edit tx: Tx, id: Str) {
+  // The job never decides that an ad appeared, or that it didn't.
+  claim every other: Text {
+    status = state.impressions.row(other)?.status
+    status == (old state).impressions.row(other)?.status or status is some(:expired)
+  }
+
   ledger.expire(edit state, id, tx.now)
   ledger.expire_overdue(edit state, tx.now, expiry_batch_size)
 }

@@ -52,6 +52,8 @@ pub fn record_outcome(edit state: State, id: Str, appeared: Bool, now: Moment) -
       and result.status == if appeared { :confirmed } else { :missed }
   }
 
+  claim state.impressions.differs_only_at((old state).impressions, id)
+
   impression = error.found(state.impressions.get(id))
   outcome: Status = if appeared { :confirmed } else { :missed }
   if impression.status == outcome { return impression }
@@ -70,6 +72,11 @@ pub fn record_outcome(edit state: State, id: Str, appeared: Bool, now: Moment) -
 
 // Gives up on a pending impression whose time has passed.
 pub fn expire(edit state: State, id: Str, now: Moment) {
+  claim state.impressions.differs_only_at((old state).impressions, id)
+  claim if (old state).impressions.row(id) is some(was) {
+    state.impressions.row(id)?.status == if now < was.closes_at { was.status } else { :expired }
+  }
+
   impression = state.impressions.get(id) else panic("an impression that's due exists")
 
   // The clock may have been set back since the job found it. The job then tries again.
