@@ -21,6 +21,15 @@ const ad_server_role = 0
 const planner_role = 1
 
 fn add_routes(edit router: http.Router<Text>) {
+  // Any route that's added is for planners, unless it's listed here.
+  claim before http.Router.adds(_, route, _) {
+    match route.text {
+      "GET /healthz" => true
+      "POST /impressions" | "PUT /impressions/:id/outcome" => route.entry is :credential
+      else => route.entry is :staff
+    }
+  }
+
   campaigns.add_routes(edit router)
   groups.add_routes(edit router)
   impressions.add_routes(edit router)
