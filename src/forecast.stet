@@ -25,8 +25,8 @@ pub fn unreachable(plan: Plan, taken: Size, this_hour: Size, now: Moment) -> Siz
 // Returns the first time, from `from` on, when more than `taken` are due or the run is over.
 fn first_behind(plan: Plan, taken: Size, from: Moment) -> Moment {
   ms_left = max((plan.ends - from).micros().ceil_div(1ms.micros()), 0)
-  from
-    + 1ms * ms_left.partition_point(ms => pace.standing(plan, taken, from + 1ms * ms).due <= taken)
+  ms_idle = ms_left.partition_point(ms => pace.standing(plan, taken, from + 1ms * ms).due <= taken)
+  from + 1ms * ms_idle
 }
 
 // Returns what the ceiling allows from the start of `hour` to the end of the run.
