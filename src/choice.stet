@@ -3,20 +3,27 @@ part proofs/choice
 
 import ./eligibility { Obstacle, Visit }
 import ./pace { Standing }
+import ./plan { Name }
+import ./slot { Slot }
 import ./state { Campaign, State }
 
-// An ad, by its position in its campaign's list.
-pub data Pick { campaign: Text, position: Size }
+// An ad, by its position in its campaign's list, and where it's to be shown.
+pub data Pick { campaign: Text, position: Size, placement: Name? = none }
 
 // `passed_over` has each campaign that would have had the request, if a limit hadn't stopped it.
 pub data Choice { pick: Pick?, passed_over: List<(Text, Obstacle)> }
 
 data Contender { name: Text, standing: Standing, ends: Moment }
 
-pub fn choose(state: State, viewer: Str, now: Moment) -> Choice {
+pub fn choose(state: State, viewer: Str, slot: Slot, now: Moment) -> Choice {
   claim if result.pick is some(pick) {
     is_behind(state, pick.campaign, now)
       and eligibility.may_show(state, pick.campaign, viewer, pick.position, now)
+  }
+
+  claim if result.pick is some(pick) {
+    eligibility.fits_slot(state, pick.campaign, pick.position, slot)
+      and pick.placement == slot.placement
   }
 
   claim if state.sightings_match() and result.pick is some(pick) {
@@ -24,23 +31,24 @@ pub fn choose(state: State, viewer: Str, now: Moment) -> Choice {
   }
 
   // If any campaign is eligible there's an ad, and it's from the one that outranks the others.
-  claim if state.sightings_match() { is_winner(state, result.pick?.campaign, viewer, now) }
+  claim if state.sightings_match() { is_winner(state, result.pick?.campaign, viewer, slot, now) }
 
-  var visit = Visit(viewer, now), passed_over = List<(Text, Obstacle)>()
+  var visit = Visit(viewer, slot, now), passed_over = List<(Text, Obstacle)>()
   contenders = ranked_contenders(state, now)
   for rank, contender in contenders {
     invariant if state.sightings_match() {
       every earlier in 0..rank {
-        not eligibility.has_ad_for(state, contenders[earlier].name, viewer, now)
+        not eligibility.has_ad_for(state, contenders[earlier].name, viewer, slot, now)
       }
     }
 
     match visit.offer_from(state, contender.name) {
       :ad(position) => return Choice {
-        pick: Pick { campaign: contender.name, position },
+        pick: Pick { campaign: contender.name, position, placement: slot.placement },
         passed_over,
       }
       :blocked(obstacle) => passed_over.push((contender.name, obstacle))
+      :unsuited => {}
     }
   }
 
@@ -48,17 +56,17 @@ pub fn choose(state: State, viewer: Str, now: Moment) -> Choice {
 }
 
 // The winner is eligible, and outranks every other campaign that is. With no winner, none is.
-pub spec fn is_winner(state: State, winner: Text?, viewer: Str, now: Moment) -> Bool {
-  name = winner else return every other: Text { not is_eligible(state, other, viewer, now) }
-  is_eligible(state, name, viewer, now) and every other: Text {
-    if other != name and is_eligible(state, other, viewer, now) {
+pub spec fn is_winner(state: State, winner: Text?, viewer: Str, slot: Slot, now: Moment) -> Bool {
+  name = winner else return every other: Text { not is_eligible(state, other, viewer, slot, now) }
+  is_eligible(state, name, viewer, slot, now) and every other: Text {
+    if other != name and is_eligible(state, other, viewer, slot, now) {
       outranks(state, name, other, now)
     }
   }
 }
 
-spec fn is_eligible(state: State, name: Str, viewer: Str, now: Moment) -> Bool {
-  is_behind(state, name, now) and eligibility.has_ad_for(state, name, viewer, now)
+spec fn is_eligible(state: State, name: Str, viewer: Str, slot: Slot, now: Moment) -> Bool {
+  is_behind(state, name, now) and eligibility.has_ad_for(state, name, viewer, slot, now)
 }
 
 // The campaign is on the air, and has fewer confirmed and pending than are due.

@@ -1,6 +1,7 @@
 // Decides which ad a campaign may show a viewer, or which limit stops it.
 import ./exposure
 import ./sequence
+import ./slot { Slot, runs_in }
 import ./state { State, Tally, hour_of }
 
 // What kept a campaign from a request that it wanted.
@@ -22,12 +23,13 @@ pub fn Obstacle.label(self) -> (Text, Text) {
   }
 }
 
-pub type Offer = ad(position: Size) | blocked(Obstacle)
+// A campaign that's `unsuited` to the slot didn't want the request, so it hasn't lost one.
+pub type Offer = ad(position: Size) | blocked(Obstacle) | unsuited
 
 // One request for an ad. Many ads can share a group, so it remembers which groups have room.
-pub type Visit { viewer: Text, now: Moment, group_has_room: Map<Text, Bool> = Map() }
+pub type Visit { viewer: Text, slot: Slot, now: Moment, group_has_room: Map<Text, Bool> = Map() }
 
-pub fn Visit.new(viewer: Str, now: Moment) -> Visit { Visit { viewer, now } }
+pub fn Visit.new(viewer: Str, slot: Slot, now: Moment) -> Visit { Visit { viewer, slot, now } }
 
 // What it remembers is true of this state.
 pub spec fn Visit.agrees_with(self, state: State) -> Bool {
@@ -43,15 +45,17 @@ pub fn Visit.offer_from(edit self, state: State, campaign: Str) -> Offer {
   proved require @agrees_with(state)
   claim @agrees_with(state)
   claim if result is :ad(position) { may_show(state, campaign, @viewer, position, @now) }
+  claim if result is :ad(position) { fits_slot(state, campaign, position, @slot) }
   claim if state.sightings_match() and result is :ad(position) {
     viewer_has_room(state, campaign, @viewer, position, @now)
   }
 
   claim if state.sightings_match() {
-    (result is :ad(_)) == has_ad_for(state, campaign, @viewer, @now)
+    (result is :ad(_)) == has_ad_for(state, campaign, @viewer, @slot, @now)
   }
 
   plan = (state.campaigns.get(campaign) else panic("a contender exists")).plan
+  if not @slot.suits(plan) { return :unsuited }
   if state.served_in_hour(campaign, @now) >= plan.hourly_ceiling {
     return :blocked(:hourly_ceiling)
   }
@@ -86,13 +90,20 @@ pub fn Visit.offer_from(edit self, state: State, campaign: Str) -> Offer {
   :blocked(:group_limit(full_group))
 }
 
-// The campaign has an ad that no limit keeps from this viewer.
-pub spec fn has_ad_for(state: State, campaign: Str, viewer: Str, now: Moment) -> Bool {
+// The campaign has an ad that fits the slot, and that no limit keeps from this viewer.
+pub spec fn has_ad_for(state: State, campaign: Str, viewer: Str, slot: Slot, now: Moment) -> Bool {
   plan = state.campaigns.row(campaign)?.plan else return false
   any position in 0..plan.ads.size {
-    may_show(state, campaign, viewer, position, now)
+    fits_slot(state, campaign, position, slot)
+      and may_show(state, campaign, viewer, position, now)
       and viewer_has_room(state, campaign, viewer, position, now)
   }
+}
+
+// The campaign runs in the slot's placement.
+pub spec fn fits_slot(state: State, campaign: Str, position: Int, slot: Slot) -> Bool {
+  plan = state.campaigns.row(campaign)?.plan else return false
+  plan.ads.get(position) is not none and runs_in(plan, slot.placement)
 }
 
 // The hour has room, and if the ad is a chapter, it's the viewer's next.

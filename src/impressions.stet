@@ -6,6 +6,8 @@ import server/saved_state { Tx }
 import server/verbs { Verbs }
 import ./choice
 import ./ledger
+import ./plan { Name }
+import ./slot { Slot }
 import ./state { Impression, State, Status, database }
 
 pub fn add_routes(edit router: http.Router<Text>) {
@@ -17,12 +19,14 @@ pub fn add_routes(edit router: http.Router<Text>) {
 }
 
 type Viewer = Text where 1 <= it.size <= 256, "must be 1 to 256 bytes"
-data Question is Json { viewer: Viewer }
+data Question { viewer: Viewer, placement: Name? }
+Question is Json { null_is_none = false }
 
 data ImpressionView is Json {
   id: Text,
   campaign: Text,
   ad: Text,
+  placement: Name?,
   chapter: Int?,  // counted from 1
   status: Status,
   confirm_by: Moment?,
@@ -33,6 +37,7 @@ fn view(id: Str, impression: Impression) -> ImpressionView {
     id,
     campaign: impression.campaign,
     ad: impression.ad,
+    placement: impression.placement,
     chapter: if impression.is_chapter { impression.position + 1 } else { none },
     status: impression.status,
     confirm_by: if impression.status is :pending { impression.closes_at } else { none },
@@ -41,15 +46,17 @@ fn view(id: Str, impression: Impression) -> ImpressionView {
 
 // Choosing and reserving are one change, so two requests can't both take the last of anything.
 fn serve_ad(caller: SignedIn<Text>, request: Request, question: Question) -> Response {
+  Question { viewer, placement } = question
+  slot = Slot { placement }
   database.write(request, caller, (state, tx) => {
-    served = serve(edit state, edit tx, question.viewer) else return http.empty(204)
+    served = serve(edit state, edit tx, viewer, slot) else return http.empty(204)
     http.json_of(201, served)
   })
 }
 
-fn serve(edit state: State, edit tx: Tx, viewer: Str) -> ImpressionView? {
+fn serve(edit state: State, edit tx: Tx, viewer: Str, slot: Slot) -> ImpressionView? {
   claim if (old state).sightings_match() {
-    choice.is_winner(old state, result?.campaign, viewer, old tx.now)
+    choice.is_winner(old state, result?.campaign, viewer, slot, old tx.now)
   }
 
   // The ad that's handed out is the one that the rules saw, as a new impression for this viewer.
@@ -59,6 +66,8 @@ fn serve(edit state: State, edit tx: Tx, viewer: Str) -> ImpressionView? {
       and saved.viewer == viewer
       and saved.campaign == reply.campaign
       and saved.ad == reply.ad
+      and saved.placement == slot.placement
+      and reply.placement == slot.placement
       and reply.confirm_by == saved.closes_at
   }
 
@@ -77,7 +86,7 @@ fn serve(edit state: State, edit tx: Tx, viewer: Str) -> ImpressionView? {
     result?.id == other or state.impressions.row(other) == (old state).impressions.row(other)
   }
 
-  chosen = choice.choose(state, viewer, tx.now)
+  chosen = choice.choose(state, viewer, slot, tx.now)
   for (campaign, obstacle) in chosen.passed_over {
     ledger.record_loss(edit state, campaign, obstacle, tx.now)
   }

@@ -21,6 +21,7 @@ pub fn reserve(edit state: State, id: Str, pick: Pick, viewer: Str, now: Moment)
     served_at: now,
     closes_at: now + Duration.from_seconds(campaign.plan.confirm_within_seconds),
     status: :pending,
+    placement: pick.placement,
   }
 
   var progress = state.progress_of(viewer, pick.campaign)

@@ -2,6 +2,7 @@
 // afresh for every question. It calls none of the service's code. runs.tests compares the two.
 import ./plan { Ads, Group, Limit, Name, Plan }
 import ./reports { ObstacleView, Report, Stage }
+import ./slot { Slot }
 import ./state { Impression, Status }
 
 // A request that a campaign would have won, but for this limit.
@@ -151,8 +152,13 @@ fn Model.queue(self) -> List<Text> {
   behind.sorted_by(rank => rank).map(((_, _, name)) => name)
 }
 
-pub fn Model.ask(edit self, viewer: Str) -> Impression? {
+fn is_passed_over(plan: Plan, slot: Slot) -> Bool {
+  plan.placements is some(placements) and placements.all(it => slot.placement != it.name)
+}
+
+pub fn Model.ask(edit self, viewer: Str, slot: Slot) -> Impression? {
   for campaign in @queue() {
+    if is_passed_over(@plans[campaign], slot) { continue }
     position = @position_for(campaign, viewer) catch lost {
       @losses.push(lost)
       continue
@@ -168,6 +174,7 @@ pub fn Model.ask(edit self, viewer: Str) -> Impression? {
       served_at: @now,
       closes_at: @now + 1s * plan.confirm_within_seconds,
       status: :pending,
+      placement: slot.placement,
     }
 
     @impressions.push(impression)

@@ -40,6 +40,14 @@ pub table Order | is_story: Bool {
   looping_story | true
 }
 
+// A place where a campaign runs, such as the sports pages.
+pub data Placement { name: Name }
+pub Placement is Json
+
+pub type Placements = List<Placement>
+  where 1 <= it.size <= 100 and Set.of(it.map(placement => placement.name)).size == it.size,
+    "must list 1 to 100 different placements"
+
 pub data Plan {
   total: Count,
   starts: Moment,
@@ -50,9 +58,10 @@ pub data Plan {
   ads: Ads,
   order: Order,
   confirm_within_seconds: Seconds = 300,
+  placements: Placements? = none,  // Without these, it runs anywhere.
 }
 
-pub Plan is Json
+pub Plan is Json { null_is_none = false }
 
 // Returns whether a viewer's progress means the same under both plans.
 pub fn Plan.keeps_order_of(self, earlier: Plan) -> Bool {

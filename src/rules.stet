@@ -103,6 +103,17 @@ pub State is saved_state.Stored {
     kept_pace = tx.keeps_rule("only what's due is served, and only on the air", on_pace)
     proved require kept_pace
 
+    // A planner may drop a placement, so only a new impression is limited.
+    well_placed = impressions.all_changes(before.impressions, (_, old_row, new_row) => {
+      (none, some(impression)) = (old_row, new_row) else return true
+      plan = (campaigns.get(impression.campaign) else return false).plan
+      placements = plan.placements else return true
+      placements.any(listed => impression.placement == listed.name)
+    })
+
+    kept_placements = tx.keeps_rule("an ad is only served where its campaign runs", well_placed)
+    proved require kept_placements
+
     progress_matches = progress_counts(before, after, :confirmed, tally => tally.confirmed)
       and progress_counts(before, after, :pending, tally => tally.pending)
     kept_progress = tx.keeps_rule("a viewer's progress counts their impressions", progress_matches)

@@ -5,14 +5,16 @@ import ./campaigns
 import ./choice
 import ./ledger
 import ./model { Model }
-import ./plan { Ads, Group, Limit, Limits, Name, Order, Plan }
+import ./plan { Ads, Group, Limit, Limits, Name, Order, Placement, Placements, Plan }
 import ./reports
 import ./scene { opening }
+import ./slot { Slot }
 import ./state { State }
 
 // There are few of everything, so that campaigns and groups often share ads.
 const campaign_names: List<Name> = ["w", "x", "y", "z"]
 const group_names: List<Name> = ["g", "h", "i"]
+const placement_names: List<Name> = ["g", "news", "news-2"]
 const ad_names: Ads = ["a", "b", "c", "d", "x", "y"]
 
 const ad_lists: List<Ads> = [
@@ -28,6 +30,22 @@ const ad_lists: List<Ads> = [
 type Run { state: State = State {}, model: Model, rng: Rng, refusals: Set<Text> = Set() }
 
 fn Run.one_of<T: Copy>(edit self, items: [T]) -> T { items[@rng.below(items.size)] }
+
+// Returns at least one of the names, in any order.
+fn Run.some_of(edit self, take names: List<Name>) -> List<Name> {
+  @rng.shuffle(edit names)
+  names.truncate(1 + @rng.below(names.size))
+  names
+}
+
+fn Run.some_placements(edit self) -> Placements? {
+  if @rng.below(2) == 0 { return none }
+  @some_of(placement_names).map(name => Placement { name })
+}
+
+fn Run.some_slot(edit self) -> Slot {
+  Slot { placement: if @rng.below(4) == 0 { none } else { @one_of(placement_names) } }
+}
 
 fn Run.some_limits(edit self) -> Limits {
   List.filled_by(@rng.below(3), _ => {
@@ -47,6 +65,7 @@ fn Run.some_plan(edit self) -> Plan {
     ads: @one_of(ad_lists),
     order: @one_of(Order.all),
     confirm_within_seconds: @one_of([60, 300, 4000]),
+    placements: @some_placements(),
   }
 }
 
@@ -81,14 +100,15 @@ fn Run.change_group(edit self) {
 
 fn Run.ask(edit self) {
   viewer = @one_of(["an", "ann", "bo"])
+  slot = @some_slot()
   id = "{@model.impressions.size}"
-  chosen = choice.choose(@state, viewer, @model.now)
+  chosen = choice.choose(@state, viewer, slot, @model.now)
   for (campaign, obstacle) in chosen.passed_over {
     ledger.record_loss(edit @state, campaign, obstacle, @model.now)
   }
 
   served = chosen.pick.map(pick => ledger.reserve(edit @state, id, pick, viewer, @model.now))
-  expect served == @model.ask(viewer)
+  expect served == @model.ask(viewer, slot)
 }
 
 fn Run.settle(edit self) {

@@ -1,5 +1,5 @@
 // Helpers for the tests that run the real server on a simulated network, disk and clock.
-import json
+import json { Json }
 import server/scenarios { Reply, TestClient, as_user }
 import ./main
 import ./plan { DistinctAds, Group, Limit, Plan, Repeats }
@@ -74,4 +74,44 @@ pub fn watch(viewer: Str, times: Size) -> Text {
   }
 
   ads.join(" ")
+}
+
+// Sends a plan for 1,000 impressions that's halfway through its two days, with these JSON fields.
+pub fn put_fields(name: Str, fields: Str, order: Str = "rotation", limits: Str = "") -> Reply {
+  usual = json.object()
+    .put("total", 1000)
+    .put("hourly_ceiling", 1000)
+    .put("starts", "{opening - 24h}")
+    .put("ends", "{opening + 24h}")
+    .put("order", order)
+    .finish()
+  planner()
+    .put("/campaigns/{name}", "{usual.trim_suffix("}")},\"viewer_limits\":[{limits}],{fields}}")
+}
+
+// Asks for a slot. The formats have spaces between them, and "" leaves either field out.
+pub fn ask_on(viewer: Str, placement: Str, formats: Str = "") -> Reply {
+  var body = json.object().put("viewer", viewer)
+  if not placement.is_empty() { body = body.put("placement", placement) }
+  if not formats.is_empty() {
+    body = body.put("formats", formats.words().map(word => "{word}"))
+  }
+
+  ad_server().post("/impressions", body.finish())
+}
+
+data Seen is Json { ad: Text, chapter: Int?, placement: Text?, format: Text? }
+
+// Asks for a slot and confirms the ad. Returns all that the replies say of it, or "-" for none.
+pub fn watch_on(viewer: Str, placement: Str, formats: Str = "") -> Text {
+  served = ask_on(viewer, placement, formats)
+  if served.status() == 204 { return "-" }
+  seen = json.decode<Seen>(served.body)
+  expect json.decode<Seen>(settle(served, true).body) == seen
+
+  var text = copy seen.ad
+  if seen.chapter is some(chapter) { text += " #{chapter}" }
+  if seen.placement is some(name) { text += " on {name}" }
+  if seen.format is some(name) { text += " in {name}" }
+  text
 }

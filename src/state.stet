@@ -5,7 +5,7 @@ import server/saved_state { Tx }
 import server/store
 import ./exposure
 import ./pace
-import ./plan { Group, Plan }
+import ./plan { Group, Name, Plan }
 import ./sequence
 
 // How many of some impressions are confirmed, and how many are pending.
@@ -51,6 +51,7 @@ pub data Impression {
   // When it stopped being pending, or else when it will expire. The ad can't appear after this.
   closes_at: Moment,
   status: Status,
+  placement: Name? = none,
 }
 
 pub data ImpressionIndexes { expires: store.Due }

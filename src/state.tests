@@ -1,7 +1,7 @@
 // Each test breaks a rule on purpose, so that it's noticed if the rule is weakened or removed.
 import ./choice { Pick }
 import ./ledger
-import ./plan { Limit }
+import ./plan { Limit, Placement }
 import ./scene { late_plan, opening }
 
 const deadline = opening + 5m
@@ -150,6 +150,13 @@ test "only what's due is served, and only on the air" {
 
   expect rule_against(one_pending(plan), state => state.force_second())
     == "only what's due is served, and only on the air"
+}
+
+test "an ad is only served where its campaign runs" {
+  before = one_pending(Plan { ..late_plan(), placements: [Placement { name: "sport" }] })
+  pick = Pick { campaign: "spring", position: 0, placement: each(none, "news") }
+  rule = rule_against(before, state => { _ = ledger.reserve(edit state, "2", pick, "bo", opening) })
+  expect rule == "an ad is only served where its campaign runs"
 }
 
 test "a viewer's progress counts their impressions" {
