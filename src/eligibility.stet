@@ -7,15 +7,18 @@ import ./state { State, Tally, hour_of }
 // What kept a campaign from a request that it wanted.
 pub type Obstacle =
   | hourly_ceiling
+  | placement_limit(Text)
   | unconfirmed_chapter
   | story_finished
   | viewer_limit
   | group_limit(Text)
 
-// Returns what reports call this kind of limit, and its group's name or "". These are stored.
+// Returns what reports call this kind of limit, and the name of its group or placement, or "".
+// These are stored.
 pub fn Obstacle.label(self) -> (Text, Text) {
   match self {
     :hourly_ceiling => ("hourly_ceiling", "")
+    :placement_limit(placement) => ("placement_limit", placement)
     :unconfirmed_chapter => ("unconfirmed_chapter", "")
     :story_finished => ("story_finished", "")
     :viewer_limit => ("viewer_limit", "")
@@ -45,7 +48,10 @@ pub fn Visit.offer_from(edit self, state: State, campaign: Str) -> Offer {
   proved require @agrees_with(state)
   claim @agrees_with(state)
   claim if result is :ad(position) { may_show(state, campaign, @viewer, position, @now) }
-  claim if result is :ad(position) { fits_slot(state, campaign, position, @slot) }
+  claim if result is :ad(position) {
+    fits_slot(state, campaign, position, @slot) and placement_has_room(state, campaign, @slot)
+  }
+
   claim if state.sightings_match() and result is :ad(position) {
     viewer_has_room(state, campaign, @viewer, position, @now)
   }
@@ -58,6 +64,10 @@ pub fn Visit.offer_from(edit self, state: State, campaign: Str) -> Offer {
   if not @slot.suits(plan) { return :unsuited }
   if state.served_in_hour(campaign, @now) >= plan.hourly_ceiling {
     return :blocked(:hourly_ceiling)
+  }
+
+  if @slot.listed_in(plan) is some(listed) and state.room_in(campaign, listed) == 0 {
+    return :blocked(:placement_limit(listed.name))
   }
 
   progress = state.progress_of(@viewer, campaign)
@@ -93,7 +103,7 @@ pub fn Visit.offer_from(edit self, state: State, campaign: Str) -> Offer {
 // The campaign has an ad that fits the slot, and that no limit keeps from this viewer.
 pub spec fn has_ad_for(state: State, campaign: Str, viewer: Str, slot: Slot, now: Moment) -> Bool {
   plan = state.campaigns.row(campaign)?.plan else return false
-  any position in 0..plan.ads.size {
+  placement_has_room(state, campaign, slot) and any position in 0..plan.ads.size {
     fits_slot(state, campaign, position, slot)
       and may_show(state, campaign, viewer, position, now)
       and viewer_has_room(state, campaign, viewer, position, now)
@@ -104,6 +114,17 @@ pub spec fn has_ad_for(state: State, campaign: Str, viewer: Str, slot: Slot, now
 pub spec fn fits_slot(state: State, campaign: Str, position: Int, slot: Slot) -> Bool {
   plan = state.campaigns.row(campaign)?.plan else return false
   plan.ads.get(position) is not none and runs_in(plan, slot.placement)
+}
+
+// One more impression wouldn't take the campaign past its limit in the slot's placement.
+pub spec fn placement_has_room(state: State, campaign: Str, slot: Slot) -> Bool {
+  plan = state.campaigns.row(campaign)?.plan else return false
+  placements = plan.placements else return true
+  every listed in placements {
+    if slot.placement == listed.name and listed.at_most is some(at_most) {
+      (state.placed.row((campaign, listed.name)) else 0) < at_most
+    }
+  }
 }
 
 // The hour has room, and if the ad is a chapter, it's the viewer's next.

@@ -32,6 +32,10 @@ pub fn reserve(edit state: State, id: Str, pick: Pick, viewer: Str, now: Moment)
   campaign.tally.pending += 1
   state.campaigns.put(pick.campaign, campaign)
   state.hours.put((pick.campaign, hour_of(now)), state.served_in_hour(pick.campaign, now) + 1)
+  if pick.placement is some(placement) {
+    state.placed.put((pick.campaign, placement), state.taken_in(pick.campaign, placement) + 1)
+  }
+
   state.impressions.insert(id, impression)
   state.add_sightings(id, impression)
   proof exposure.room_is_enough(old state, state, id, viewer, pick.campaign, now)
@@ -124,6 +128,10 @@ fn close(
     state.hours.put((pending.campaign, hour_of(pending.served_at)), served - 1)
   }
 
+  if status is not :confirmed and pending.placement is some(placement) {
+    state.placed.put((pending.campaign, placement), state.taken_in(pending.campaign, placement) - 1)
+  }
+
   closed = Impression { ..pending, status, closes_at: at }
   state.impressions.put(id, closed)
   state.remove_sightings(id, pending)
@@ -133,7 +141,7 @@ fn close(
 
 // Counts a request that a limit kept from a campaign.
 pub fn record_loss(edit state: State, campaign: Str, obstacle: Obstacle, now: Moment) {
-  (limit, group) = obstacle.label()
-  earlier = state.losses.get((campaign, limit, group))?.requests else 0
-  state.losses.put((campaign, limit, group), Loss { requests: earlier + 1, last_at: now })
+  (limit, name) = obstacle.label()
+  earlier = state.losses.get((campaign, limit, name))?.requests else 0
+  state.losses.put((campaign, limit, name), Loss { requests: earlier + 1, last_at: now })
 }

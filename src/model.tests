@@ -1,12 +1,18 @@
 // The service as README.md and NOTES.md describe it: a plain list of impressions, which is searched
 // afresh for every question. It calls none of the service's code. runs.tests compares the two.
-import ./plan { Ads, Group, Limit, Name, Plan }
+import ./plan { Ads, Group, Limit, Name, Placement, Plan }
 import ./reports { ObstacleView, Report, Stage }
 import ./slot { Slot }
 import ./state { Impression, Status }
 
 // A request that a campaign would have won, but for this limit.
-pub data Lost { campaign: Text, limit: Text, group: Text? = none, at: Moment }
+pub data Lost {
+  campaign: Text,
+  limit: Text,
+  group: Text? = none,
+  placement: Text? = none,
+  at: Moment,
+}
 
 pub data Model {
   plans: Map<Text, Plan> = Map(),
@@ -45,6 +51,14 @@ fn due(plan: Plan, now: Moment) -> Int {
 
 fn Model.taken(self, campaign: Str) -> Int {
   @impressions.count(it => it.campaign == campaign and it.status is :pending | :confirmed)
+}
+
+fn Model.taken_in(self, campaign: Str, placement: Placement) -> Int {
+  @impressions.count(it => {
+    it.campaign == campaign
+      and it.placement == placement.name
+      and it.status is :pending | :confirmed
+  })
 }
 
 fn Model.served_this_hour(self, campaign: Str) -> Int {
@@ -109,10 +123,17 @@ fn Model.full_groups(self, viewer: Str, ad: Name) -> List<Text> {
 }
 
 // Returns the position of the ad that the campaign would show, or fails with a Lost.
-fn Model.position_for(self, campaign: Str, viewer: Str) -> Size {
+fn Model.position_for(self, campaign: Str, viewer: Str, slot: Slot) -> Size {
   plan = @plans[campaign]
   if @served_this_hour(campaign) >= plan.hourly_ceiling {
     fail Lost { campaign, limit: "hourly_ceiling", at: @now }
+  }
+
+  for placement in plan.placements else [] {
+    at_most = placement.at_most else continue
+    if slot.placement == placement.name and @taken_in(campaign, placement) >= at_most {
+      fail Lost { campaign, limit: "placement_limit", placement: placement.name, at: @now }
+    }
   }
 
   theirs = @impressions.filter(it => it.campaign == campaign and it.viewer == viewer)
@@ -159,7 +180,7 @@ fn is_passed_over(plan: Plan, slot: Slot) -> Bool {
 pub fn Model.ask(edit self, viewer: Str, slot: Slot) -> Impression? {
   for campaign in @queue() {
     if is_passed_over(@plans[campaign], slot) { continue }
-    position = @position_for(campaign, viewer) catch lost {
+    position = @position_for(campaign, viewer, slot) catch lost {
       @losses.push(lost)
       continue
     }
@@ -210,7 +231,7 @@ pub fn Model.expire(edit self) -> List<Size> {
   ids
 }
 
-// Serves all that the pace and the ceiling allow, in each hour that's left.
+// Serves all that the pace, the ceiling and the placements allow, in each hour that's left.
 fn Model.unreachable(self, campaign: Str) -> Int {
   plan = @plans[campaign]
   var served = @taken(campaign)
@@ -220,18 +241,24 @@ fn Model.unreachable(self, campaign: Str) -> Int {
     served += max(min(due(plan, end - 1ms) - served, plan.hourly_ceiling - used), 0)
   }
 
+  if plan.placements is some(placements) {
+    room = placements.sum(it => max((it.at_most else plan.total) - @taken_in(campaign, it), 0))
+    served = min(served, @taken(campaign) + room)
+  }
+
   plan.total - served
 }
 
 fn Model.blocked_by(self, campaign: Str) -> List<ObstacleView> {
-  by_limit =
-    @losses.filter(it => it.campaign == campaign).group_by(it => (it.limit, it.group else ""))
+  by_limit = @losses
+    .filter(it => it.campaign == campaign)
+    .group_by(it => (it.limit, it.group else it.placement else ""))
   views = by_limit.values().map(losses => {
-    Lost { limit, group, at, .. } = losses[losses.size - 1]
-    ObstacleView { limit, group, requests: losses.size, last_at: at }
+    Lost { limit, group, placement, at, .. } = losses[losses.size - 1]
+    ObstacleView { limit, group, placement, requests: losses.size, last_at: at }
   })
 
-  views.sorted_by(view => (-view.requests, view.limit, view.group else ""))
+  views.sorted_by(view => (-view.requests, view.limit, view.group else view.placement else ""))
 }
 
 table stage(is_delivered: Bool, has_started: Bool, has_ended: Bool) -> Stage {

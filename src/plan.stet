@@ -40,9 +40,10 @@ pub table Order | is_story: Bool {
   looping_story | true
 }
 
-// A place where a campaign runs, such as the sports pages.
-pub data Placement { name: Name }
-pub Placement is Json
+// A place where a campaign runs, such as the sports pages. `at_most` limits its confirmed and
+// pending impressions there, over the whole run.
+pub data Placement { name: Name, at_most: Count? = none }
+pub Placement is Json { null_is_none = false }
 
 pub type Placements = List<Placement>
   where 1 <= it.size <= 100 and Set.of(it.map(placement => placement.name)).size == it.size,

@@ -15,7 +15,13 @@ pub fn add_routes(edit router: http.Router<Text>) {
 
 pub type Stage = scheduled | running | finished | ended_short
 
-pub data ObstacleView { limit: Text, group: Text?, requests: Size, last_at: Moment }
+pub data ObstacleView {
+  limit: Text,
+  group: Text?,
+  placement: Text?,
+  requests: Size,
+  last_at: Moment,
+}
 
 pub data Report is Json {
   campaign: Text,
@@ -60,9 +66,21 @@ pub fn report(state: State, name: Str, campaign: Campaign, now: Moment) -> Repor
     pending: tally.pending,
     due: standing.due,
     behind_by: standing.behind_by(),
-    unreachable: forecast.unreachable(plan, tally.taken(), state.served_in_hour(name, now), now),
+    unreachable: max(
+      forecast.unreachable(plan, tally.taken(), state.served_in_hour(name, now), now),
+      unplaceable(state, name, campaign),
+    ),
     blocked_by: obstacles(state, name),
   }
+}
+
+// Returns how much of what's left of the total the campaign's placements have no room for.
+fn unplaceable(state: State, name: Str, campaign: Campaign) -> Size {
+  placements = campaign.plan.placements else return 0
+  var room = 0
+  for placement in placements { room += state.room_in(name, placement) else return 0 }
+
+  max(campaign.plan.total - campaign.tally.taken() - room, 0)
 }
 
 fn stage(campaign: Campaign, now: Moment) -> Stage {
@@ -73,10 +91,11 @@ fn stage(campaign: Campaign, now: Moment) -> Stage {
 
 fn obstacles(state: State, campaign: Str) -> List<ObstacleView> {
   var views = List<ObstacleView>()
-  for ((_, limit, group), loss) in state.losses.all().under(campaign).to_list() {
+  for ((_, limit, name), loss) in state.losses.all().under(campaign).to_list() {
     views.push(ObstacleView {
       limit,
-      group: if group.is_empty() { none } else { group },
+      group: if limit == "group_limit" { name } else { none },
+      placement: if limit == "placement_limit" { name } else { none },
       requests: loss.requests,
       last_at: loss.last_at,
     })

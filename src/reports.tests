@@ -1,17 +1,11 @@
 import server/scenarios { move_clock }
 import ./plan { Limit, Plan }
 import ./scene {
-  add_campaign, add_group, ask, count_served, late_plan, opening, planner, settle, watch,
-  with_server,
+  add_campaign, add_group, ask, blockers, count_served, late_plan, opening, planner, report_on,
+  settle, watch, with_server,
 }
 
 with scenarios
-
-fn report_on(name: Str) -> Report { json.decode<Report>(planner().get("/reports/{name}").body) }
-
-fn blockers(name: Str) -> Text {
-  report_on(name).blocked_by.map(view => "{view.limit} {view.requests}").join(", ")
-}
 
 test "a report shows a campaign that its ceiling holds back" {
   with_server(() => {

@@ -11,6 +11,7 @@ pub State is saved_state.Stored {
       losses: _,
       impressions,
       hours,
+      placed,
       progress,
       sightings: _,
       has_all_sightings: _,
@@ -113,6 +114,41 @@ pub State is saved_state.Stored {
 
     kept_placements = tx.keeps_rule("an ad is only served where its campaign runs", well_placed)
     proved require kept_placements
+
+    placed_matches = impressions.totals_match(
+      before.impressions,
+      key: impression => (impression.campaign, impression.placement else ""),
+      amount: impression => {
+        if impression.placement is not none and impression.status is :pending | :confirmed {
+          1
+        } else {
+          0
+        }
+      },
+      totals: placed,
+      totals_before: before.placed,
+      total: taken => taken,
+    )
+
+    kept_placed = tx.keeps_rule("a placement's count matches its impressions", placed_matches)
+    proved require kept_placed
+
+    // As with the ceiling, only a rise is limited.
+    within_at_most = placed.all_changes(
+      before.placed,
+      ((name, placement), old_count, new_count) => {
+        taken = new_count else 0
+        if taken <= (old_count else 0) { return true }
+        plan = (campaigns.get(name) else return false).plan
+        placements = plan.placements else return true
+        not placements.any(listed => {
+          listed.name == placement and listed.at_most is some(at_most) and taken > at_most
+        })
+      },
+    )
+
+    kept_at_most = tx.keeps_rule("no placement goes over its limit", within_at_most)
+    proved require kept_at_most
 
     progress_matches = progress_counts(before, after, :confirmed, tally => tally.confirmed)
       and progress_counts(before, after, :pending, tally => tally.pending)

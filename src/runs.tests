@@ -40,7 +40,9 @@ fn Run.some_of(edit self, take names: List<Name>) -> List<Name> {
 
 fn Run.some_placements(edit self) -> Placements? {
   if @rng.below(2) == 0 { return none }
-  @some_of(placement_names).map(name => Placement { name })
+  @some_of(placement_names).map(name => {
+    Placement { name, at_most: if @rng.below(3) == 0 { none } else { 1 + @rng.below(5) } }
+  })
 }
 
 fn Run.some_slot(edit self) -> Slot {
@@ -173,6 +175,7 @@ test "those runs meet every limit and every refusal" {
 
   expect met.keys().sorted() == [
     "already_settled", "empty_run", "expired", "group_limit", "hourly_ceiling", "order_is_fixed",
+    "placement_limit",
     "spoils_story", "story_finished", "total_too_low", "unconfirmed_chapter", "viewer_limit",
   ]
 }

@@ -3,6 +3,7 @@ import json { Json }
 import server/scenarios { Reply, TestClient, as_user }
 import ./main
 import ./plan { DistinctAds, Group, Limit, Plan, Repeats }
+import ./reports { Report }
 
 const planner_token = "planner-token-for-tests"
 const ad_server_token = "ad-server-token-for-tests"
@@ -114,4 +115,10 @@ pub fn watch_on(viewer: Str, placement: Str, formats: Str = "") -> Text {
   if seen.placement is some(name) { text += " on {name}" }
   if seen.format is some(name) { text += " in {name}" }
   text
+}
+
+pub fn report_on(name: Str) -> Report { json.decode<Report>(planner().get("/reports/{name}").body) }
+
+pub fn blockers(name: Str) -> Text {
+  report_on(name).blocked_by.map(view => "{view.limit} {view.requests}").join(", ")
 }

@@ -1,5 +1,5 @@
 // The space that an ad server has to fill, and what fits in it.
-import ./plan { Name, Plan }
+import ./plan { Name, Placement, Plan }
 
 pub data Slot { placement: Name? = none }
 
@@ -12,6 +12,11 @@ pub spec fn runs_in(plan: Plan, placement: Name?) -> Bool {
 pub fn Slot.suits(self, plan: Plan) -> Bool {
   claim result == runs_in(plan, @placement)
 
-  placements = plan.placements else return true
-  placements.any(listed => @placement == listed.name)
+  plan.placements is none or @listed_in(plan) is not none
+}
+
+// Returns the plan's entry for this slot's placement.
+pub fn Slot.listed_in(self, plan: Plan) -> Placement? {
+  placements = try plan.placements
+  placements.first_where(listed => @placement == listed.name)
 }

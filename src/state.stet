@@ -5,7 +5,7 @@ import server/saved_state { Tx }
 import server/store
 import ./exposure
 import ./pace
-import ./plan { Group, Name, Plan }
+import ./plan { Group, Name, Placement, Plan }
 import ./sequence
 
 // How many of some impressions are confirmed, and how many are pending.
@@ -97,6 +97,9 @@ pub type State {
   // The impressions that may have appeared, by campaign and the clock hour that they were served
   // in.
   pub hours: store.Table<(Text, Int), Size, store.OnDisk> = store.Table(),
+  // The confirmed and pending impressions, by campaign and placement. They're counted whether or
+  // not the plan lists the placement, since it may get a limit later.
+  pub placed: store.Table<(Text, Text), Size, store.OnDisk> = store.Table(),
   // By viewer and campaign.
   pub progress: store.Table<(Text, Text), Progress, store.OnDisk> = store.Table(),
   // Two for each impression that may have appeared. This is a table and not an index, since a proof
@@ -120,6 +123,16 @@ pub fn hour_of(time: Moment) -> Int {
 
 pub fn State.served_in_hour(self, campaign: Str, time: Moment) -> Size {
   @hours.get((campaign, hour_of(time))) else 0
+}
+
+pub fn State.taken_in(self, campaign: Str, placement: Str) -> Size {
+  @placed.get((campaign, placement)) else 0
+}
+
+// Returns how many more impressions the campaign may have there, or none if there's no limit.
+pub fn State.room_in(self, campaign: Str, placement: Placement) -> Size? {
+  at_most = try placement.at_most
+  max(at_most - @taken_in(campaign, placement.name), 0)
 }
 
 pub fn State.progress_of(self, viewer: Str, campaign: Str) -> Progress {

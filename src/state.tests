@@ -159,6 +159,30 @@ test "an ad is only served where its campaign runs" {
   expect rule == "an ad is only served where its campaign runs"
 }
 
+fn State.serve_on_sport(edit self, id: Str) {
+  pick = Pick { campaign: "spring", position: 0, placement: "sport" }
+  _ = ledger.reserve(edit self, id, pick, "bo", opening)
+}
+
+test "a placement's count matches its impressions" {
+  count = each(0, 2)
+  rule = rule_against(one_pending(), state => {
+    state.serve_on_sport("2")
+    state.placed.put(("spring", "sport"), count)
+  })
+
+  expect rule == "a placement's count matches its impressions"
+}
+
+test "no placement goes over its limit" {
+  var full =
+    one_pending(Plan { ..late_plan(), placements: [Placement { name: "sport", at_most: 1 }] })
+  expect rule_against(full, state => state.serve_on_sport("2")) is none
+  full.serve_on_sport("2")
+  expect rule_against(full, state => state.serve_on_sport("3"))
+    == "no placement goes over its limit"
+}
+
 test "a viewer's progress counts their impressions" {
   tally = each(Tally {}, Tally { confirmed: 1, pending: 1 })
   rule =
