@@ -9,7 +9,9 @@ import ./state { Campaign, State, database }
 
 pub fn add_routes(edit router: http.Router<Text>) {
   router.read("GET /campaigns/:name", show)
-  router.write("PUT /campaigns/:name", put)
+
+  // With 100 ads in 10 formats each, a plan can take over 90 KB before any white space.
+  router.with(http.Options { max_body: 262_144 }, large => large.write("PUT /campaigns/:name", put))
 }
 
 fn show(_: Staff<Text>, request: Request, name: Name) -> Plan {

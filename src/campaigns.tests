@@ -1,6 +1,9 @@
 import json
 import server/scenarios { kill, start }
-import ./scene { add_campaign, count_served, late_plan, opening, planner, put_plan, with_server }
+import ./plan { Ads, Formats, Placement }
+import ./scene {
+  add_campaign, count_served, late_plan, opening, planner, put_fields, put_plan, with_server,
+}
 
 with scenarios
 
@@ -48,5 +51,48 @@ test "a total can be raised, but not cut below what's taken" {
     expect count_served(3) == 0
     expect put_plan("spring", Plan { ..late_plan(), total: 4 }).status() == 200
     expect count_served(3) == 1
+  })
+}
+
+test "a plan's formats are for each of its ads, and no other" {
+  refused = [
+    `{}`,
+    `null`,
+    `{"a":["video"]}`,
+    `{"a":["video"],"c":["video"]}`,
+    `{"a":["video"],"b":["video"],"c":["video"]}`,
+    `{"a":["video"],"b":["video"],"b":["banner"]}`,
+    `{"a":["video"],"b":[]}`,
+    `{"a":["video"],"b":["Video"]}`,
+    `{"a":["video"],"b":["video","video"]}`,
+    `{"a":["video"],"b":["1","2","3","4","5","6","7","8","9","10","11"]}`,
+  ]
+
+  with_server(() => {
+    for formats in refused {
+      expect put_fields("mix", `"ads":["a","b","a"],"formats":` + formats).status() == 400
+    }
+
+    expect planner().get("/campaigns/mix").status() == 404
+    good = `{"b":["video","300x250"],"a":["video"]}`
+    expect put_fields("mix", `"ads":["a","b","a"],"formats":` + good).json_at("formats") == good
+    expect not put_fields("mix", `"ads":["a"]`).contains("formats")
+  })
+}
+
+test "the largest plan is accepted" {
+  ads: Ads = List.filled_by(100, number => number.zero_pad(64))
+  formats: Formats = ads[..10]
+  largest = Plan {
+    ..late_plan(),
+    pattern: List.filled(168, 1_000_000_000),
+    ads,
+    placements: ads.map(name => Placement { name, at_most: 1_000_000_000_000 }),
+    formats: Map.of(ads, ad => (ad, formats)),
+  }
+
+  with_server(() => {
+    add_campaign("spring", largest)
+    expect json.decode<Plan>(planner().get("/campaigns/spring").body) == largest
   })
 }

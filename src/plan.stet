@@ -49,6 +49,10 @@ pub type Placements = List<Placement>
   where 1 <= it.size <= 100 and Set.of(it.map(placement => placement.name)).size == it.size,
     "must list 1 to 100 different placements"
 
+// What an ad comes in, or what a slot can show, such as "video" and "300x250".
+pub type Formats = List<Name>
+  where 1 <= it.size <= 10 and Set.of(it).size == it.size, "must list 1 to 10 different formats"
+
 pub data Plan {
   total: Count,
   starts: Moment,
@@ -59,7 +63,13 @@ pub data Plan {
   ads: Ads,
   order: Order,
   confirm_within_seconds: Seconds = 300,
-  placements: Placements? = none,  // Without these, it runs anywhere.
+  placements: Placements? = none,       // Without these, it runs anywhere.
+  formats: Map<Name, Formats>? = none,  // By ad. Without these, every ad fits any slot.
+} where covers_just(formats, ads), "must have formats for each of its ads, and for no other"
+
+fn covers_just(formats: Map<Name, Formats>?, ads: [Name]) -> Bool {
+  by_ad = formats else return true
+  ads.all(ad => by_ad.has(ad)) and by_ad.size == Set.of(ads).size
 }
 
 pub Plan is Json { null_is_none = false }
