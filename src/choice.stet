@@ -3,12 +3,11 @@ part proofs/choice
 
 import ./eligibility { Obstacle, Visit }
 import ./pace { Standing }
-import ./plan { Name }
 import ./slot { Slot }
 import ./state { Campaign, State }
 
-// An ad, by its position in its campaign's list, and where it's to be shown.
-pub data Pick { campaign: Text, position: Size, placement: Name? = none }
+// An ad, by its position in its campaign's list, and the slot that it's for.
+pub data Pick { campaign: Text, position: Size, slot: Slot = Slot {} }
 
 // `passed_over` has each campaign that would have had the request, if a limit hadn't stopped it.
 pub data Choice { pick: Pick?, passed_over: List<(Text, Obstacle)> }
@@ -22,8 +21,7 @@ pub fn choose(state: State, viewer: Str, slot: Slot, now: Moment) -> Choice {
   }
 
   claim if result.pick is some(pick) {
-    eligibility.fits_slot(state, pick.campaign, pick.position, slot)
-      and pick.placement == slot.placement
+    eligibility.fits_slot(state, pick.campaign, pick.position, slot) and pick.slot == slot
   }
 
   claim if state.sightings_match() and result.pick is some(pick) {
@@ -44,7 +42,7 @@ pub fn choose(state: State, viewer: Str, slot: Slot, now: Moment) -> Choice {
 
     match visit.offer_from(state, contender.name) {
       :ad(position) => return Choice {
-        pick: Pick { campaign: contender.name, position, placement: slot.placement },
+        pick: Pick { campaign: contender.name, position, slot },
         passed_over,
       }
       :blocked(obstacle) => passed_over.push((contender.name, obstacle))

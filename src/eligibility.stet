@@ -1,7 +1,7 @@
 // Decides which ad a campaign may show a viewer, or which limit stops it.
 import ./exposure
 import ./sequence
-import ./slot { Slot, runs_in }
+import ./slot { Slot, can_show, runs_in }
 import ./state { State, Tally, hour_of }
 
 // What kept a campaign from a request that it wanted.
@@ -10,6 +10,7 @@ pub type Obstacle =
   | placement_limit(Text)
   | unconfirmed_chapter
   | story_finished
+  | chapter_format
   | viewer_limit
   | group_limit(Text)
 
@@ -21,6 +22,7 @@ pub fn Obstacle.label(self) -> (Text, Text) {
     :placement_limit(placement) => ("placement_limit", placement)
     :unconfirmed_chapter => ("unconfirmed_chapter", "")
     :story_finished => ("story_finished", "")
+    :chapter_format => ("chapter_format", "")
     :viewer_limit => ("viewer_limit", "")
     :group_limit(group) => ("group_limit", group)
   }
@@ -70,12 +72,14 @@ pub fn Visit.offer_from(edit self, state: State, campaign: Str) -> Offer {
     return :blocked(:placement_limit(listed.name))
   }
 
-  progress = state.progress_of(@viewer, campaign)
   positions: List<Size> = if plan.order.is_story {
+    progress = state.progress_of(@viewer, campaign)
     if progress.tally.pending > 0 { return :blocked(:unconfirmed_chapter) }
-    [sequence.next_chapter(plan, progress) else return :blocked(:story_finished)]
+    chapter = sequence.next_chapter(plan, progress) else return :blocked(:story_finished)
+    if not @slot.fits(plan, plan.ads[chapter]) { return :blocked(:chapter_format) }
+    [chapter]
   } else {
-    sequence.turns(plan, progress)
+    sequence.rotation(state, @viewer, campaign, plan, @slot)
   }
 
   if exposure.campaign_usage(state, @viewer, campaign, plan.viewer_limits, @now) is not :has_room {
@@ -88,7 +92,9 @@ pub fn Visit.offer_from(edit self, state: State, campaign: Str) -> Offer {
   }
 
   prove every position in 0..plan.ads.size {
-    positions.has(position) or not may_show(state, campaign, @viewer, position, @now)
+    positions.has(position)
+      or not fits_slot(state, campaign, position, @slot)
+      or not may_show(state, campaign, @viewer, position, @now)
   }
 
   prove if state.sightings_match() {
@@ -110,10 +116,11 @@ pub spec fn has_ad_for(state: State, campaign: Str, viewer: Str, slot: Slot, now
   }
 }
 
-// The campaign runs in the slot's placement.
+// The campaign runs in the slot's placement, and the slot can show this ad.
 pub spec fn fits_slot(state: State, campaign: Str, position: Int, slot: Slot) -> Bool {
   plan = state.campaigns.row(campaign)?.plan else return false
-  plan.ads.get(position) is not none and runs_in(plan, slot.placement)
+  ad = plan.ads.get(position) else return false
+  runs_in(plan, slot.placement) and can_show(slot, plan, ad)
 }
 
 // One more impression wouldn't take the campaign past its limit in the slot's placement.

@@ -6,8 +6,8 @@ import server/saved_state { Tx }
 import server/verbs { Verbs }
 import ./choice
 import ./ledger
-import ./plan { Name }
-import ./slot { Slot }
+import ./plan { Formats, Name }
+import ./slot { Slot, is_best_format }
 import ./state { Impression, State, Status, database }
 
 pub fn add_routes(edit router: http.Router<Text>) {
@@ -19,7 +19,7 @@ pub fn add_routes(edit router: http.Router<Text>) {
 }
 
 type Viewer = Text where 1 <= it.size <= 256, "must be 1 to 256 bytes"
-data Question { viewer: Viewer, placement: Name? }
+data Question { viewer: Viewer, placement: Name?, formats: Formats? }
 Question is Json { null_is_none = false }
 
 data ImpressionView is Json {
@@ -27,6 +27,7 @@ data ImpressionView is Json {
   campaign: Text,
   ad: Text,
   placement: Name?,
+  format: Name?,
   chapter: Int?,  // counted from 1
   status: Status,
   confirm_by: Moment?,
@@ -38,6 +39,7 @@ fn view(id: Str, impression: Impression) -> ImpressionView {
     campaign: impression.campaign,
     ad: impression.ad,
     placement: impression.placement,
+    format: impression.format,
     chapter: if impression.is_chapter { impression.position + 1 } else { none },
     status: impression.status,
     confirm_by: if impression.status is :pending { impression.closes_at } else { none },
@@ -46,8 +48,8 @@ fn view(id: Str, impression: Impression) -> ImpressionView {
 
 // Choosing and reserving are one change, so two requests can't both take the last of anything.
 fn serve_ad(caller: SignedIn<Text>, request: Request, question: Question) -> Response {
-  Question { viewer, placement } = question
-  slot = Slot { placement }
+  Question { viewer, placement, formats } = question
+  slot = Slot { placement, formats }
   database.write(request, caller, (state, tx) => {
     served = serve(edit state, edit tx, viewer, slot) else return http.empty(204)
     http.json_of(201, served)
@@ -66,9 +68,18 @@ fn serve(edit state: State, edit tx: Tx, viewer: Str, slot: Slot) -> ImpressionV
       and saved.viewer == viewer
       and saved.campaign == reply.campaign
       and saved.ad == reply.ad
-      and saved.placement == slot.placement
-      and reply.placement == slot.placement
+      and saved.placement == reply.placement
+      and saved.format == reply.format
       and reply.confirm_by == saved.closes_at
+  }
+
+  // The ad is for the slot that was described, and is in a format that they both have.
+  claim if result is some(reply) {
+    reply.placement == slot.placement
+      and (old state).campaigns.row(reply.campaign) is some(campaign)
+      and any ad in campaign.plan.ads {
+        ad == reply.ad and is_best_format(reply.format, slot, campaign.plan, ad)
+      }
   }
 
   // A story's reply numbers the chapter after the viewer's confirmed ones. A rotation's has none.

@@ -12,27 +12,34 @@ pub fn reserve(edit state: State, id: Str, pick: Pick, viewer: Str, now: Moment)
   }
 
   var campaign = state.campaigns.get(pick.campaign) else panic("a picked campaign exists")
+  ad = campaign.plan.ads[pick.position]
   impression = Impression {
     campaign: pick.campaign,
     viewer,
-    ad: campaign.plan.ads[pick.position],
+    ad,
     position: pick.position,
     is_chapter: campaign.plan.order.is_story,
     served_at: now,
     closes_at: now + Duration.from_seconds(campaign.plan.confirm_within_seconds),
     status: :pending,
-    placement: pick.placement,
+    placement: pick.slot.placement,
+    format: pick.slot.format_for(campaign.plan, ad),
   }
 
   var progress = state.progress_of(viewer, pick.campaign)
   progress.tally.pending += 1
-  progress.next_turn = pick.position + 1
+  if impression.format is some(format) {
+    state.format_turns.put((viewer, pick.campaign, format), pick.position + 1)
+  } else {
+    progress.next_turn = pick.position + 1
+  }
+
   state.progress.put((viewer, pick.campaign), progress)
 
   campaign.tally.pending += 1
   state.campaigns.put(pick.campaign, campaign)
   state.hours.put((pick.campaign, hour_of(now)), state.served_in_hour(pick.campaign, now) + 1)
-  if pick.placement is some(placement) {
+  if impression.placement is some(placement) {
     state.placed.put((pick.campaign, placement), state.taken_in(pick.campaign, placement) + 1)
   }
 

@@ -122,8 +122,48 @@ fn Model.full_groups(self, viewer: Str, ad: Name) -> List<Text> {
   })
 }
 
-// Returns the position of the ad that the campaign would show, or fails with a Lost.
-fn Model.position_for(self, campaign: Str, viewer: Str, slot: Slot) -> Size {
+data Showing { position: Size, format: Name? }
+
+fn formats_to_try(plan: Plan, slot: Slot) -> List<Name?> {
+  if plan.formats is none { return [none] }
+  (slot.formats else return [none]).map(format => some(format))
+}
+
+fn Showing.is_in(self, plan: Plan) -> Bool {
+  format = @format else return true
+  plan.formats is some(formats) and formats[plan.ads[@position]].has(format)
+}
+
+fn Model.chapter_tries(self, campaign: Str, theirs: [Impression], slot: Slot) -> List<Showing> {
+  plan = @plans[campaign]
+  previous = theirs.last_where(it => it.status is :confirmed)
+  next = if previous is some(impression) { impression.position + 1 } else { 0 }
+  if plan.order is :story and next == plan.ads.size {
+    fail Lost { campaign, limit: "story_finished", at: @now }
+  }
+
+  tries = formats_to_try(plan, slot)
+    .map(format => Showing { position: next % plan.ads.size, format })
+    .filter(it => it.is_in(plan))
+  if tries.is_empty() { fail Lost { campaign, limit: "chapter_format", at: @now } }
+  tries
+}
+
+fn rotation_tries(plan: Plan, theirs: [Impression], slot: Slot) -> List<Showing> {
+  var tries = List<Showing>()
+  for format in formats_to_try(plan, slot) {
+    previous = theirs.last_where(it => it.format == format)
+    next = if previous is some(impression) { impression.position + 1 } else { 0 }
+    for skipped in 0..plan.ads.size {
+      tries.push(Showing { position: (next + skipped) % plan.ads.size, format })
+    }
+  }
+
+  tries.filter(it => it.is_in(plan))
+}
+
+// Returns what the campaign would show, or fails with a Lost.
+fn Model.showing_for(self, campaign: Str, viewer: Str, slot: Slot) -> Showing {
   plan = @plans[campaign]
   if @served_this_hour(campaign) >= plan.hourly_ceiling {
     fail Lost { campaign, limit: "hourly_ceiling", at: @now }
@@ -142,22 +182,21 @@ fn Model.position_for(self, campaign: Str, viewer: Str, slot: Slot) -> Size {
     fail Lost { campaign, limit: "unconfirmed_chapter", at: @now }
   }
 
-  previous = theirs.last_where(it => not is_story or it.status is :confirmed)
-  next = if previous is some(impression) { impression.position + 1 } else { 0 }
-  if plan.order is :story and next == plan.ads.size {
-    fail Lost { campaign, limit: "story_finished", at: @now }
+  tries = if is_story {
+    @chapter_tries(campaign, theirs, slot)
+  } else {
+    rotation_tries(plan, theirs, slot)
   }
 
   if @is_full(viewer, plan.viewer_limits, it => it.campaign == campaign) {
     fail Lost { campaign, limit: "viewer_limit", at: @now }
   }
 
-  for skipped in 0..if is_story { 1 } else { plan.ads.size } {
-    position = (next + skipped) % plan.ads.size
-    if @full_groups(viewer, plan.ads[position]).is_empty() { return position }
+  for it in tries {
+    if @full_groups(viewer, plan.ads[it.position]).is_empty() { return it }
   }
 
-  group = @full_groups(viewer, plan.ads[next % plan.ads.size])[0]
+  group = @full_groups(viewer, plan.ads[tries[0].position])[0]
   fail Lost { campaign, limit: "group_limit", group, at: @now }
 }
 
@@ -174,13 +213,15 @@ fn Model.queue(self) -> List<Text> {
 }
 
 fn is_passed_over(plan: Plan, slot: Slot) -> Bool {
-  plan.placements is some(placements) and placements.all(it => slot.placement != it.name)
+  has_no_fit = rotation_tries(plan, [], slot).is_empty()
+  has_no_fit
+    or (plan.placements is some(placements) and placements.all(it => slot.placement != it.name))
 }
 
 pub fn Model.ask(edit self, viewer: Str, slot: Slot) -> Impression? {
   for campaign in @queue() {
     if is_passed_over(@plans[campaign], slot) { continue }
-    position = @position_for(campaign, viewer, slot) catch lost {
+    Showing { position, format } = @showing_for(campaign, viewer, slot) catch lost {
       @losses.push(lost)
       continue
     }
@@ -196,6 +237,7 @@ pub fn Model.ask(edit self, viewer: Str, slot: Slot) -> Impression? {
       closes_at: @now + 1s * plan.confirm_within_seconds,
       status: :pending,
       placement: slot.placement,
+      format,
     }
 
     @impressions.push(impression)

@@ -13,6 +13,7 @@ pub State is saved_state.Stored {
       hours,
       placed,
       progress,
+      format_turns: _,
       sightings: _,
       has_all_sightings: _,
     } = after
@@ -114,6 +115,16 @@ pub State is saved_state.Stored {
 
     kept_placements = tx.keeps_rule("an ad is only served where its campaign runs", well_placed)
     proved require kept_placements
+
+    in_own_format = impressions.all_changes(before.impressions, (_, old_row, new_row) => {
+      (none, some(impression)) = (old_row, new_row) else return true
+      format = impression.format else return true
+      by_ad = (campaigns.get(impression.campaign) else return false).plan.formats else return false
+      by_ad.get(impression.ad) is some(formats) and formats.has(format)
+    })
+
+    kept_formats = tx.keeps_rule("an ad is only served in a format that it has", in_own_format)
+    proved require kept_formats
 
     placed_matches = impressions.totals_match(
       before.impressions,

@@ -5,7 +5,7 @@ import ./campaigns
 import ./choice
 import ./ledger
 import ./model { Model }
-import ./plan { Ads, Group, Limit, Limits, Name, Order, Placement, Placements, Plan }
+import ./plan { Ads, Formats, Group, Limit, Limits, Name, Order, Placement, Placements, Plan }
 import ./reports
 import ./scene { opening }
 import ./slot { Slot }
@@ -15,6 +15,7 @@ import ./state { State }
 const campaign_names: List<Name> = ["w", "x", "y", "z"]
 const group_names: List<Name> = ["g", "h", "i"]
 const placement_names: List<Name> = ["g", "news", "news-2"]
+const format_names: List<Name> = ["audio", "banner", "square", "video"]
 const ad_names: Ads = ["a", "b", "c", "d", "x", "y"]
 
 const ad_lists: List<Ads> = [
@@ -45,8 +46,16 @@ fn Run.some_placements(edit self) -> Placements? {
   })
 }
 
+fn Run.some_formats(edit self, ads: Ads) -> Map<Name, Formats>? {
+  if @rng.below(3) == 0 { return none }
+  Map.of(ads, ad => (ad, Formats(@some_of(format_names))))
+}
+
 fn Run.some_slot(edit self) -> Slot {
-  Slot { placement: if @rng.below(4) == 0 { none } else { @one_of(placement_names) } }
+  Slot {
+    placement: if @rng.below(4) == 0 { none } else { @one_of(placement_names) },
+    formats: if @rng.below(4) == 0 { none } else { @some_of(format_names) },
+  }
 }
 
 fn Run.some_limits(edit self) -> Limits {
@@ -80,6 +89,7 @@ fn Run.change_plan(edit self) {
     plan = Plan { ..plan, order: was.order, ads: was.ads }
   }
 
+  plan.formats = @some_formats(plan.ads)
   refusal = @model.save_plan(name, plan)
     else return campaigns.save_plan(edit @state, name, plan, @model.now)
   expect campaigns.save_plan(edit @state, name, plan, @model.now) fails e
@@ -174,8 +184,8 @@ test "those runs meet every limit and every refusal" {
   }
 
   expect met.keys().sorted() == [
-    "already_settled", "empty_run", "expired", "group_limit", "hourly_ceiling", "order_is_fixed",
-    "placement_limit",
-    "spoils_story", "story_finished", "total_too_low", "unconfirmed_chapter", "viewer_limit",
+    "already_settled", "chapter_format", "empty_run", "expired", "group_limit", "hourly_ceiling",
+    "order_is_fixed", "placement_limit", "spoils_story", "story_finished", "total_too_low",
+    "unconfirmed_chapter", "viewer_limit",
   ]
 }

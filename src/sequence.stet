@@ -1,5 +1,6 @@
 // The order in which a viewer gets a campaign's ads.
 import ./plan { Plan }
+import ./slot { Slot, can_show }
 import ./state { Progress, State }
 
 // Returns the position of the chapter that follows the viewer's confirmed ones, or none if they
@@ -9,14 +10,39 @@ pub fn next_chapter(plan: Plan, progress: Progress) -> Size? {
   if plan.order is :story and seen >= plan.ads.size { none } else { seen % plan.ads.size }
 }
 
-// Returns the position of every ad, starting after the one that the viewer was last served.
-pub fn turns(plan: Plan, progress: Progress) -> List<Size> {
+// Returns the positions of a rotation's ads that fit the slot, in the order to try them.
+pub fn rotation(state: State, viewer: Str, campaign: Str, plan: Plan, slot: Slot) -> List<Size> {
+  claim every position in result {
+    position < plan.ads.size and can_show(slot, plan, plan.ads[position])
+  }
+
+  claim every position, ad in plan.ads {
+    if can_show(slot, plan, ad) { result.has(position) }
+  }
+
+  if slot.formats is some(wanted) and plan.formats is not none {
+    // Limits span formats, so an ad that's refused in its best one needn't be tried in another.
+    best = plan.ads.map(ad => slot.format_for(plan, ad))
+    var positions = List<Size>()
+    for format in wanted {
+      if not best.has(format) { continue }
+      next_turn = state.format_turns.get((viewer, campaign, format)) else 0
+      positions += turns(plan, next_turn).filter(position => best[position] == format)
+    }
+
+    return positions
+  }
+
+  turns(plan, state.progress_of(viewer, campaign).next_turn)
+}
+
+// Returns the position of every ad, starting with the one whose turn it is.
+fn turns(plan: Plan, next_turn: Size) -> List<Size> {
   claim every position in 0..plan.ads.size { result.has(position) }
 
-  positions: List<Size> =
-    List.filled_by(plan.ads.size, turn => (progress.next_turn + turn) % plan.ads.size)
+  positions: List<Size> = List.filled_by(plan.ads.size, turn => (next_turn + turn) % plan.ads.size)
   prove every position in 0..plan.ads.size { positions.has(position) } by {
-    prove positions[(position - progress.next_turn).floor_mod(plan.ads.size)] == position
+    prove positions[(position - next_turn).floor_mod(plan.ads.size)] == position
   }
 
   positions

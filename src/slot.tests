@@ -3,7 +3,8 @@ import tasks
 import server/scenarios { move_clock, wait }
 import ./plan { Placement }
 import ./scene {
-  ad_server, ask_on, blockers, planner, put_fields, report_on, settle, watch_on, with_server,
+  ad_server, add_group, ask_on, blockers, planner, put_fields, report_on, settle, watch_on,
+  with_server,
 }
 
 with scenarios
@@ -104,5 +105,90 @@ test "bad placements are refused" {
     }
 
     expect planner().get("/reports/toys").int_at("pending") == 0
+  })
+}
+
+test "pace decides among the campaigns that fit, and the others lose no request" {
+  with_server(() => {
+    film = `"ads":["trailer"],"formats":{"trailer":["video"]},"placements":[{"name":"sport"}]`
+    sale = `"ads":["offer"],"formats":{"offer":["banner","square"]}`
+    expect put_fields("film", film).status() == 201 and put_fields("sale", sale).status() == 201
+    expect watch_on("a", "news", "video") == "-"
+    expect watch_on("a", "", "video") == "-"
+    expect watch_on("a", "sport", "square banner") == "offer on sport in square"
+    expect watch_on("a", "sport", "banner video") == "trailer on sport in video"
+    expect watch_on("a", "") == "offer"
+    expect blockers("film") == "" and blockers("sale") == ""
+  })
+}
+
+test "a plan without formats fits any slot, and keeps one turn for them all" {
+  with_server(() => {
+    expect put_fields("plain", `"ads":["a","b","c"]`).status() == 201
+    expect ["video", "", "banner"].map(formats => watch_on("ann", "", formats)) == ["a", "b", "c"]
+  })
+}
+
+test "a story goes on across slots, and waits for one that can show its next chapter" {
+  trip = `"ads":["leaving","lost","home"],"placements":[{"name":"news"},{"name":"sport"}],`
+    + `"formats":{"leaving":["video","banner"],"lost":["video"],"home":["banner","video"]}`
+  with_server(() => {
+    expect put_fields("trip", trip, order: "story").status() == 201
+    expect watch_on("b", "news", "banner") == "leaving #1 on news in banner"
+    expect watch_on("b", "news", "banner") == "-"
+    expect watch_on("b", "news", "audio") == "-"
+    second = ask_on("b", "sport", "banner video")
+    expect second.int_at("chapter") == 2 and second.text_at("format") == "video"
+    expect watch_on("b", "news", "banner") == "-"
+    expect settle(second, true).status() == 200
+    expect watch_on("b", "news", "video banner") == "home #3 on news in video"
+    expect blockers("trip") == "chapter_format 1, unconfirmed_chapter 1"
+
+    spoiler = `"ads":["home"],"formats":{"home":["audio"]},"placements":[{"name":"radio"}]`
+    refusal = put_fields("jingle", spoiler)
+    expect refusal.status() == 409 and refusal.text_at("error") == "spoils_story"
+    wider = trip.replace(`"lost":["video"]`, `"lost":["video","banner"]`)
+    expect put_fields("trip", wider, order: "story").status() == 200
+  })
+}
+
+test "a rotation keeps a viewer's turn for each format, and for none" {
+  mix = `"ads":["v1","v2","b1","b2"],`
+    + `"formats":{"v1":["video"],"v2":["video"],"b1":["banner"],"b2":["banner"]}`
+  with_server(() => {
+    expect put_fields("mix", mix).status() == 201
+    asked = ["video", "banner", "video", "banner", "video", "", ""]
+    expect asked.map(formats => watch_on("c", "", formats))
+      == ["v1 in video", "b1 in banner", "v2 in video", "b2 in banner", "v1 in video", "v1", "v2"]
+  })
+}
+
+test "a viewer's limits span formats and placements" {
+  cola = `"ads":["can","bottle"],"formats":{"can":["video","banner"],"bottle":["banner"]}`
+  with_server(() => {
+    expect put_fields("cola", cola, limits: `{"impressions":2,"per_seconds":3600}`).status() == 201
+    add_group("cans", ["can"], per_hour: 1)
+    expect watch_on("d", "news", "banner") == "can on news in banner"
+    expect watch_on("d", "sport", "video") == "-"
+    expect blockers("cola") == "group_limit 1" and report_on("cola").blocked_by[0].group == "cans"
+    expect watch_on("d", "sport", "video banner") == "bottle on sport in banner"
+    expect watch_on("d", "games", "banner") == "-"
+    expect blockers("cola") == "group_limit 1, viewer_limit 1"
+  })
+}
+
+test "a request with bad formats is refused" {
+  with_server(() => {
+    expect put_fields("toys", `"ads":["robot"]`).status() == 201
+    for formats in ["video video", "Video", "1 2 3 4 5 6 7 8 9 10 11"] {
+      expect ask_on("a", "", formats).status() == 400
+    }
+
+    for body in [`{"viewer":"a","formats":[]}`, `{"viewer":"a","formats":null}`] {
+      expect ad_server().post("/impressions", body).status() == 400
+    }
+
+    expect report_on("toys").pending == 0
+    expect ask_on("a", "", "1 2 3 4 5 6 7 8 9 10").status() == 201
   })
 }

@@ -52,6 +52,7 @@ pub data Impression {
   closes_at: Moment,
   status: Status,
   placement: Name? = none,
+  format: Name? = none,
 }
 
 pub data ImpressionIndexes { expires: store.Due }
@@ -79,7 +80,8 @@ pub fn Impression.sighting(self, id: Str, subject: Subject) -> Sighting {
   (@viewer, subject.name, @name_of(subject), @closes_at, id)
 }
 
-// How far one viewer has come in one campaign. Only a rotation uses `next_turn`.
+// How far one viewer has come in one campaign. Only a rotation uses `next_turn`, for impressions
+// that have no format.
 pub data Progress { tally: Tally = Tally {}, next_turn: Size = 0 }
 
 // The requests that one limit has cost one campaign.
@@ -102,6 +104,8 @@ pub type State {
   pub placed: store.Table<(Text, Text), Size, store.OnDisk> = store.Table(),
   // By viewer and campaign.
   pub progress: store.Table<(Text, Text), Progress, store.OnDisk> = store.Table(),
+  // Each format's own `next_turn`, by viewer, campaign and format.
+  pub format_turns: store.Table<(Text, Text, Text), Size, store.OnDisk> = store.Table(),
   // Two for each impression that may have appeared. This is a table and not an index, since a proof
   // can't see into an index on disk.
   pub sightings: store.Table<Sighting, (), store.OnDisk> = store.Table(),

@@ -1,8 +1,9 @@
 // Each test breaks a rule on purpose, so that it's noticed if the rule is weakened or removed.
 import ./choice { Pick }
 import ./ledger
-import ./plan { Limit, Placement }
+import ./plan { Formats, Limit, Placement }
 import ./scene { late_plan, opening }
+import ./slot { Slot }
 
 const deadline = opening + 5m
 
@@ -154,13 +155,24 @@ test "only what's due is served, and only on the air" {
 
 test "an ad is only served where its campaign runs" {
   before = one_pending(Plan { ..late_plan(), placements: [Placement { name: "sport" }] })
-  pick = Pick { campaign: "spring", position: 0, placement: each(none, "news") }
+  pick = Pick { campaign: "spring", position: 0, slot: Slot { placement: each(none, "news") } }
   rule = rule_against(before, state => { _ = ledger.reserve(edit state, "2", pick, "bo", opening) })
   expect rule == "an ad is only served where its campaign runs"
 }
 
+test "an ad is only served in a format that it has" {
+  by_ad = Map<Name, Formats>.of_pairs([("a", ["video"]), ("b", ["banner"])])
+  plan = Plan { ..late_plan(), ads: ["a", "b"], formats: each(none, some(by_ad)) }
+  rule = rule_against(one_pending(plan), state => {
+    state.force_second()
+    _ = state.impressions.update("2", second => { second.format = "banner" })
+  })
+
+  expect rule == "an ad is only served in a format that it has"
+}
+
 fn State.serve_on_sport(edit self, id: Str) {
-  pick = Pick { campaign: "spring", position: 0, placement: "sport" }
+  pick = Pick { campaign: "spring", position: 0, slot: Slot { placement: "sport" } }
   _ = ledger.reserve(edit self, id, pick, "bo", opening)
 }
 
