@@ -43,6 +43,7 @@ pub fn reserve(edit state: State, id: Str, pick: Pick, viewer: Str, now: Moment)
     state.placed.put((pick.campaign, placement), state.taken_in(pick.campaign, placement) + 1)
   }
 
+  state.edit_delivery(impression, tally => tally.pending += 1)
   state.impressions.insert(id, impression)
   state.add_sightings(id, impression)
   proof exposure.room_is_enough(old state, state, id, viewer, pick.campaign, now)
@@ -124,6 +125,7 @@ fn close(
   var campaign = state.campaigns.get(pending.campaign) else panic("a campaign is never removed")
   campaign.tally.close_one(status)
   state.campaigns.put(pending.campaign, campaign)
+  state.edit_delivery(pending, tally => tally.close_one(status))
 
   var progress = state.progress_of(pending.viewer, pending.campaign)
   progress.tally.close_one(status)

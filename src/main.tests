@@ -14,6 +14,7 @@ const planner_routes = [
   ("DELETE", "/groups/a"),
   ("GET", "/reports"),
   ("GET", "/reports/a"),
+  ("GET", "/reports/a/delivery"),
 ]
 
 test "only planners can see or change what's planned" {

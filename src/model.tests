@@ -1,7 +1,7 @@
 // The service as README.md and NOTES.md describe it: a plain list of impressions, which is searched
 // afresh for every question. It calls none of the service's code. runs.tests compares the two.
 import ./plan { Ads, Group, Limit, Name, Placement, Plan }
-import ./reports { ObstacleView, Report, Stage }
+import ./reports { DeliveryRow, ObstacleView, Report, Stage }
 import ./slot { Slot }
 import ./state { Impression, Status }
 
@@ -325,4 +325,15 @@ pub fn Model.report(self, campaign: Str) -> Report {
     unreachable: @unreachable(campaign),
     blocked_by: @blocked_by(campaign),
   }
+}
+
+pub fn Model.delivery(self, campaign: Str) -> List<DeliveryRow> {
+  billed = @impressions.filter(it => it.campaign == campaign and it.status is :pending | :confirmed)
+  rows = billed.group_by(it => (it.placement, it.ad, it.format)).values().map(alike => {
+    Impression { placement, ad, format, .. } = alike[0]
+    confirmed = alike.count(it => it.status is :confirmed)
+    DeliveryRow { placement, ad, format, confirmed, pending: alike.size - confirmed }
+  })
+
+  rows.sorted_by(row => (row.placement else "", row.ad, row.format else ""))
 }

@@ -11,6 +11,7 @@ import ./state { Campaign, State, database }
 pub fn add_routes(edit router: http.Router<Text>) {
   router.read("GET /reports", list)
   router.read("GET /reports/:name", show)
+  router.read("GET /reports/:name/delivery", show_delivery)
 }
 
 pub type Stage = scheduled | running | finished | ended_short
@@ -102,4 +103,29 @@ fn obstacles(state: State, campaign: Str) -> List<ObstacleView> {
   }
 
   views.sorted_by(view => -view.requests)
+}
+
+pub data DeliveryRow { placement: Text?, ad: Text, format: Text?, confirmed: Size, pending: Size }
+pub data Delivery is Json { rows: List<DeliveryRow>, next: Text? }
+
+fn show_delivery(_: Staff<Text>, request: Request, name: Name, wanted: Wanted) -> Delivery {
+  database.read(request, state => {
+    if not state.campaigns.has(name) { fail error.not_found() }
+    delivery(state, name, wanted.from, wanted.limit)
+  })
+}
+
+pub fn delivery(state: State, campaign: Str, from: Str, limit: PageSize) -> Delivery {
+  rows = state.deliveries.all().under(campaign)
+  page = rows.page(from, limit, ((_, placement, ad, format), tally) => {
+    some(DeliveryRow {
+      placement: if placement.is_empty() { none } else { placement },
+      ad,
+      format: if format.is_empty() { none } else { format },
+      confirmed: tally.confirmed,
+      pending: tally.pending,
+    })
+  })
+
+  Delivery { rows: page.items, next: page.next }
 }

@@ -1,8 +1,8 @@
-import server/scenarios { move_clock }
+import server/scenarios { kill, move_clock, start }
 import ./plan { Limit, Plan }
 import ./scene {
-  add_campaign, add_group, ask, blockers, count_served, late_plan, opening, planner, report_on,
-  settle, watch, with_server,
+  ad_server, add_campaign, add_group, ask, ask_on, blockers, count_served, late_plan, opening,
+  planner, put_fields, report_on, settle, watch, watch_on, with_server,
 }
 
 with scenarios
@@ -66,5 +66,35 @@ test "reports come in pages, and cover campaigns that aren't running" {
     expect first.text_at("reports.0.campaign") == "future"
     expect second.text_at("reports.0.campaign") == "past"
     expect planner().get("/reports/other").status() == 404
+  })
+}
+
+test "delivery rows are sorted, come in pages and survive a crash" {
+  with_server(() => {
+    expect put_fields("bank", `"ads":["loan"],"formats":{"loan":["video","banner"]}`).status()
+      == 201
+    expect planner().get("/reports/bank/delivery").body == `{"rows":[]}`
+    expect watch_on("a", "sport", "video") == "loan on sport in video"
+    expect ask_on("a", "sport", "video").status() == 201
+    expect watch_on("a", "sport", "banner") == "loan on sport in banner"
+    expect settle(ask_on("a", "news", "banner"), false).status() == 200
+    expect watch_on("a", "") == "loan"
+
+    kill()
+    start([])
+    first_two = `{"ad":"loan","confirmed":1,"pending":0},`
+      + `{"placement":"sport","ad":"loan","format":"banner","confirmed":1,"pending":0}`
+    third = `{"placement":"sport","ad":"loan","format":"video","confirmed":1,"pending":1}`
+    expect planner().get("/reports/bank/delivery").json_at("rows") == "[{first_two},{third}]"
+    page = planner().get("/reports/bank/delivery?limit=2")
+    expect page.json_at("rows") == "[{first_two}]"
+    expect planner().get("/reports/bank/delivery?from={page.text_at("next")}").body
+      == "\{\"rows\":[{third}]}"
+    expect ad_server().get("/reports/bank/delivery").status() == 403
+    expect planner().get("/reports/nobody/delivery").status() == 404
+
+    // The rows outlast the plan that they were served under.
+    expect put_fields("bank", `"ads":["card"],"placements":[{"name":"news"}]`).status() == 200
+    expect planner().get("/reports/bank/delivery").json_at("rows") == "[{first_two},{third}]"
   })
 }

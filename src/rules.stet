@@ -12,6 +12,7 @@ pub State is saved_state.Stored {
       impressions,
       hours,
       placed,
+      deliveries: _,
       progress,
       format_turns: _,
       sightings: _,
@@ -213,6 +214,11 @@ pub State is saved_state.Stored {
 
     tx.guard_rule("a viewer's limits are never exceeded", within_limits)
 
+    deliveries_match = deliveries_count(before, after, :confirmed, tally => tally.confirmed)
+      and deliveries_count(before, after, :pending, tally => tally.pending)
+    kept_deliveries = tx.keeps_rule("a delivery row counts its impressions", deliveries_match)
+    proved require kept_deliveries
+
     // These never run. They're about every row, and not just those that the change touched.
     if not tx.skips_proof {
       proved require if before.sightings_match() { after.sightings_match() }
@@ -288,5 +294,22 @@ inline fn progress_counts(
     totals: after.progress,
     totals_before: before.progress,
     total: progress => counter(progress.tally),
+  )
+}
+
+// The same, for each delivery row. It spells out the key, so a slip in `delivery_key` breaks it.
+inline fn deliveries_count(
+  before: State,
+  after: State,
+  status: Status,
+  counter: fn(Tally) -> Int,
+) -> Bool {
+  after.impressions.totals_match(
+    before.impressions,
+    key: it => (it.campaign, it.placement else "", it.ad, it.format else ""),
+    amount: impression => if impression.status == status { 1 } else { 0 },
+    totals: after.deliveries,
+    totals_before: before.deliveries,
+    total: tally => counter(tally),
   )
 }

@@ -148,6 +148,7 @@ fn Run.compare_a_report(edit self) {
   name = @one_of(campaign_names)
   campaign = @state.campaigns.get(name) else return
   expect reports.report(@state, name, campaign, @model.now) == @model.report(name)
+  expect reports.delivery(@state, name, from: "", limit: 200).rows == @model.delivery(name)
 }
 
 fn Run.step(edit self) {

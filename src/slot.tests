@@ -66,6 +66,10 @@ test "a limit that's added later counts what was already served there" {
       == ["boot on games", "-", "-", "boot on sport"]
     expect blockers("shoes") == "placement_limit 1"
     expect report_on("shoes").blocked_by[0].placement == "games"
+    expect planner().get("/reports/shoes/delivery").json_at("rows")
+      == `[{"placement":"games","ad":"boot","confirmed":3,"pending":0},`
+        + `{"placement":"news","ad":"boot","confirmed":1,"pending":0},`
+        + `{"placement":"sport","ad":"boot","confirmed":1,"pending":0}]`
   })
 }
 

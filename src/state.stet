@@ -80,6 +80,13 @@ pub fn Impression.sighting(self, id: Str, subject: Subject) -> Sighting {
   (@viewer, subject.name, @name_of(subject), @closes_at, id)
 }
 
+// An impression's campaign, placement, ad and format. One that's absent is "", which sorts first.
+pub type DeliveryKey = (Text, Text, Text, Text)
+
+pub fn Impression.delivery_key(self) -> DeliveryKey {
+  (@campaign, @placement else "", @ad, @format else "")
+}
+
 // How far one viewer has come in one campaign. Only a rotation uses `next_turn`, for impressions
 // that have no format.
 pub data Progress { tally: Tally = Tally {}, next_turn: Size = 0 }
@@ -102,6 +109,8 @@ pub type State {
   // The confirmed and pending impressions, by campaign and placement. They're counted whether or
   // not the plan lists the placement, since it may get a limit later.
   pub placed: store.Table<(Text, Text), Size, store.OnDisk> = store.Table(),
+  // What's billed. A row is only kept while it has any confirmed or pending.
+  pub deliveries: store.Table<DeliveryKey, Tally, store.OnDisk> = store.Table(),
   // By viewer and campaign.
   pub progress: store.Table<(Text, Text), Progress, store.OnDisk> = store.Table(),
   // Each format's own `next_turn`, by viewer, campaign and format.
@@ -141,6 +150,13 @@ pub fn State.room_in(self, campaign: Str, placement: Placement) -> Size? {
 
 pub fn State.progress_of(self, viewer: Str, campaign: Str) -> Progress {
   @progress.get((viewer, campaign)) else Progress {}
+}
+
+pub fn State.edit_delivery(edit self, impression: Impression, change: fn(edit Tally)) {
+  key = impression.delivery_key()
+  var tally = @deliveries.get(key) else Tally {}
+  change(edit tally)
+  if tally == Tally {} { @deliveries.remove(key) } else { @deliveries.put(key, tally) }
 }
 
 pub fn State.add_sightings(edit self, id: Str, impression: Impression) {

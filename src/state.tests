@@ -30,6 +30,7 @@ fn State.force_second(edit self, position: Size = 0) {
   second = Impression { ..first, ad, position, closes_at: deadline, status: :pending }
   @impressions.insert("2", second)
   @add_sightings("2", second)
+  @edit_delivery(second, tally => tally.pending += 1)
   _ = @campaigns.update("spring", campaign => { campaign.tally.pending += 1 })
   _ = @progress.update(("ann", "spring"), progress => { progress.tally.pending += 1 })
   @hours.put(("spring", hour_of(opening)), 2)
@@ -248,4 +249,16 @@ test "a group's limit for a viewer is never exceeded" {
   full.groups.insert("twins", Group { ads: ["a", "b"], viewer_limits: [once_a_minute] })
   expect rule_against(full, state => state.force_second(1))
     == "a viewer's limits are never exceeded"
+}
+
+test "a delivery row counts its impressions" {
+  (placement, tally) =
+    each(("", Tally {}), ("", Tally { confirmed: 1, pending: 1 }), ("news", Tally { pending: 1 }))
+
+  rule = rule_against(one_pending(), state => {
+    state.deliveries.remove(("spring", "", "a", ""))
+    state.deliveries.put(("spring", placement, "a", ""), tally)
+  })
+
+  expect rule == "a delivery row counts its impressions"
 }
