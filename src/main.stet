@@ -69,7 +69,11 @@ fn main() {
   // Check the settings first, since opening the data may upgrade it, and that can't be undone.
   http_config.validate(host)
   with saved_state.Store = saved_state_disk.open(database, store_options) {
-    database.upkeep().run(() => upgrade.add_missing_sightings())
+    database.upkeep().run(() => {
+      upgrade.add_missing_sightings()
+      upgrade.add_missing_deliveries()
+    })
+
     cores.each(config.core_count(port), _ => {
       http.serve(
         host,

@@ -17,6 +17,7 @@ pub State is saved_state.Stored {
       format_turns: _,
       sightings: _,
       has_all_sightings: _,
+      delivery_upgrade,
     } = after
 
     none_removed = campaigns.all_changes(before.campaigns, (_, _, campaign) => campaign is not none)
@@ -214,8 +215,14 @@ pub State is saved_state.Stored {
 
     tx.guard_rule("a viewer's limits are never exceeded", within_limits)
 
-    deliveries_match = deliveries_count(before, after, :confirmed, tally => tally.confirmed)
-      and deliveries_count(before, after, :pending, tally => tally.pending)
+    deliveries_match = if delivery_upgrade == before.delivery_upgrade {
+      deliveries_count(before, after, :confirmed, tally => tally.confirmed)
+        and deliveries_count(before, after, :pending, tally => tally.pending)
+    } else {
+      // The upgrade counts impressions that were already there, and never runs a second time.
+      before.delivery_upgrade is not :finished
+    }
+
     kept_deliveries = tx.keeps_rule("a delivery row counts its impressions", deliveries_match)
     proved require kept_deliveries
 

@@ -94,6 +94,9 @@ pub data Progress { tally: Tally = Tally {}, next_turn: Size = 0 }
 // The requests that one limit has cost one campaign.
 pub data Loss { requests: Size, last_at: Moment }
 
+// How far upgrade.stet has gone through the impressions that are older than a table.
+pub type Upgrade = done_through(id: Text) | finished
+
 // The tables that grow with traffic are on disk.
 pub type State {
   // By name.
@@ -121,6 +124,7 @@ pub type State {
   // This is false until upgrade.stet has gone through any impressions that are older than that
   // table.
   pub has_all_sightings: Bool = false,
+  pub delivery_upgrade: Upgrade = :done_through(""),
 }
 
 pub State is store.Tables

@@ -262,3 +262,10 @@ test "a delivery row counts its impressions" {
 
   expect rule == "a delivery row counts its impressions"
 }
+
+test "an upgrade that has finished can't begin again" {
+  var upgraded = one_pending()
+  upgraded.delivery_upgrade = :finished
+  expect rule_against(upgraded, state => { state.delivery_upgrade = :done_through("") })
+    == "a delivery row counts its impressions"
+}

@@ -20,3 +20,25 @@ fn add_batch(edit state: State, done: Text?, size: Size) -> Text? {
   state.has_all_sightings = batch.is_empty()
   batch.last()?.0
 }
+
+// Earlier releases kept no delivery rows. Each batch is saved with its place, so that if this is
+// cut short, the next start counts no impression twice.
+pub fn add_missing_deliveries() {
+  while database.state().delivery_upgrade is not :finished {
+    database.change(rules.no_caller(), (state, _) => count_batch(edit state, batch_size))
+  }
+}
+
+fn count_batch(edit state: State, size: Size) {
+  :done_through(done) = state.delivery_upgrade else return
+  batch = state.impressions.all().after(done).limit(size).to_list()
+  for (_, impression) in batch {
+    match impression.status {
+      :confirmed => state.edit_delivery(impression, tally => tally.confirmed += 1)
+      :pending => state.edit_delivery(impression, tally => tally.pending += 1)
+      :missed | :expired => {}
+    }
+  }
+
+  state.delivery_upgrade = if batch.last() is some((id, _)) { :done_through(id) } else { :finished }
+}

@@ -1,12 +1,15 @@
 import server/saved_state
 import server/saved_state_disk
 import server/scenarios { kill, start }
+import server/store
 import ./choice { Pick }
 import ./ledger
 import ./main
 import ./plan { Limit, Plan }
-import ./scene { add_campaign, add_group, late_plan, opening, token_settings, watch }
-import ./state { Campaign }
+import ./scene {
+  ad_server, add_campaign, add_group, late_plan, opening, planner, token_settings, watch,
+}
+import ./state { Campaign, CampaignIndexes, Impression, ImpressionIndexes, Progress }
 
 fn State.forget_sightings(edit self) {
   for sighting in @sightings.all().keys() { @sightings.remove(sighting) }
@@ -14,7 +17,7 @@ fn State.forget_sightings(edit self) {
   @has_all_sightings = false
 }
 
-test "batches of any size add the sightings that serving would have" {
+fn one_of_each_status() -> State {
   var state = State {}
   state.campaigns.insert("spring", Campaign { plan: late_plan() })
   for id in ["confirmed", "expired", "missed", "pending"] {
@@ -24,6 +27,11 @@ test "batches of any size add the sightings that serving would have" {
   _ = ledger.record_outcome(edit state, "confirmed", true, opening + 1m)
   _ = ledger.record_outcome(edit state, "missed", false, opening + 1m)
   ledger.expire(edit state, "expired", opening + 5m)
+  state
+}
+
+test "batches of any size add the sightings that serving would have" {
+  var state = one_of_each_status()
   expected = state.sightings.all().keys()
   state.forget_sightings()
 
@@ -58,5 +66,61 @@ test "what a viewer saw before an upgrade still counts" with scenarios {
     kill()
     start([])
     expect watch("ann", 2) == "b -"
+  })
+}
+
+test "batches of any size add the delivery rows that serving would have" {
+  var state = one_of_each_status()
+  expected = state.deliveries.all().to_list()
+  state.deliveries.clear()
+
+  size = each(1..=5)
+  while state.delivery_upgrade is not :finished { count_batch(edit state, size) }
+
+  expect expected.size == 1 and state.deliveries.all().to_list() == expected
+}
+
+// The tables in which the first release kept its impressions.
+type OlderState {
+  campaigns: store.Table<Text, Campaign, store.InMemory, CampaignIndexes> = store.Table(),
+  impressions: store.Table<Text, Impression, store.OnDisk, ImpressionIndexes> = store.Table(),
+  hours: store.Table<(Text, Int), Size, store.OnDisk> = store.Table(),
+  progress: store.Table<(Text, Text), Progress, store.OnDisk> = store.Table(),
+}
+
+OlderState is store.Tables
+
+OlderState is saved_state.Stored {
+  fn rules(_: OlderState, _: OlderState, edit _: saved_state.Tx) {}
+}
+
+const older_database = saved_state.Database<OlderState>.new()
+
+fn save_as_older(state: State) {
+  with saved_state.Store = saved_state_disk.open(older_database) {
+    older_database.change(rules.no_caller(), (older, _) => {
+      for (key, row) in state.campaigns.all().to_list() { older.campaigns.put(key, row) }
+      for (key, row) in state.impressions.all().to_list() { older.impressions.put(key, row) }
+      for (key, row) in state.hours.all().to_list() { older.hours.put(key, row) }
+      for (key, row) in state.progress.all().to_list() { older.progress.put(key, row) }
+    })
+  }
+}
+
+fn main_after_older_release() -> u8 {
+  if Env.get("IS_FIRST_START") == "yes" { expect save_as_older(one_of_each_status()) succeeds }
+  main.main()
+}
+
+fn rows() -> Text { planner().get("/reports/spring/delivery").json_at("rows") }
+
+test "impressions from before an upgrade are billed once, and can be settled" with scenarios {
+  scenarios.run(main_after_older_release, settings: token_settings + ["IS_FIRST_START=yes"], () => {
+    expect rows() == `[{"ad":"a","confirmed":1,"pending":1}]`
+    expect ad_server().put("/impressions/pending/outcome", `{"appeared":true}`).body
+      == `{"id":"pending","campaign":"spring","ad":"a","status":"confirmed"}`
+    kill()
+    start(["IS_FIRST_START=no"])
+    expect rows() == `[{"ad":"a","confirmed":2,"pending":0}]`
   })
 }
