@@ -63,8 +63,12 @@ fn main() {
 
   http_config = http.Config { max_body: 65_536, staff_role: planner_role }
 
-  // An ad server may send an idempotency key with every request of a busy day.
-  store_options = saved_state.Options { max_idempotency_keys_per_caller: system.no_limit }
+  store_options = saved_state.Options {
+    // An ad server may send an idempotency key with every request of a busy day.
+    max_idempotency_keys_per_caller: system.no_limit,
+    // One batch of expiries may save a thousand campaigns, whose plans take up to 90 KB each.
+    max_change_bytes: 128 << 20,
+  }
 
   // Check the settings first, since opening the data may upgrade it, and that can't be undone.
   http_config.validate(host)

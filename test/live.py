@@ -13,6 +13,10 @@ import time
 PLANNER = "planner-token-for-the-script"
 AD_SERVER = "ad-server-token-for-the-script"
 
+PLACEMENTS = [f"{n:064}" for n in range(100)]
+FORMATS = PLACEMENTS[:10]
+LARGEST_SLOT = {"placement": PLACEMENTS[-1], "formats": FORMATS}
+
 
 def call(token, method, path, body=None, expect=(200,)):
     with contextlib.closing(http.client.HTTPConnection("127.0.0.1", os.environ["PORT"], 60)) as link:
@@ -62,8 +66,8 @@ def add_campaign(name, **changes):
     call(PLANNER, "PUT", f"/campaigns/{name}", plan | changes, expect=(201,))
 
 
-def watch(viewer):
-    served = call(AD_SERVER, "POST", "/impressions", {"viewer": viewer}, expect=(201, 204))
+def watch(viewer, **slot):
+    served = call(AD_SERVER, "POST", "/impressions", {"viewer": viewer} | slot, expect=(201, 204))
     if served:
         call(AD_SERVER, "PUT", f"/impressions/{served['id']}/outcome", {"appeared": True})
     return served
@@ -82,29 +86,54 @@ def race_for_a_story():
     assert all(sorted(seen) == [1, 2, 3][:len(seen)] for seen in chapters.values())
 
 
-def use_the_largest_inputs(campaigns=200):
+def largest_lists(number):
+    ads = [f"{number * 100 + n:064}" for n in range(100)]
+    return {"ads": ads, "formats": {ad: FORMATS for ad in ads},
+            "placements": [{"name": name, "at_most": 10**12} for name in PLACEMENTS]}
+
+
+def use_the_largest_inputs(slot, campaigns=200):
     """Each campaign has 100 ads in a group of its own, which one impression fills."""
     limits = [{"impressions": 1000, "per_seconds": 315_360_000 - n} for n in range(5)]
     viewer = "v" * 256
     with timed(f"planning {campaigns} campaigns and groups"):
         for number in range(campaigns):
             name = f"{number:064}"
-            ads = [f"{number * 100 + n:064}" for n in range(100)]
-            add_campaign(name, ads=ads, viewer_limits=limits, pattern=[10**9] * 168,
-                         order=["rotation", "story"][number % 2])
+            lists = largest_lists(number)
+            ads = lists["ads"]
+            add_campaign(name, **(lists if slot else {"ads": ads}), viewer_limits=limits,
+                         pattern=[10**9] * 168, order=["rotation", "story"][number % 2])
             group = {"ads": ads, "viewer_limits": limits[1:] + [limits[0] | {"impressions": 1}]}
             call(PLANNER, "PUT", f"/groups/{name}", group, expect=(201,))
     with timed("showing one viewer each of them"):
-        assert len({watch(viewer)["campaign"] for _ in range(campaigns)}) == campaigns
+        assert len({watch(viewer, **slot)["campaign"] for _ in range(campaigns)}) == campaigns
     with timed("one request that they all turn away"):
-        assert watch(viewer) is None
+        assert watch(viewer, **slot) is None
     with timed("the largest page of reports"):
         assert len(call(PLANNER, "GET", "/reports?limit=200")["reports"]) == 200
 
 
-with server():
-    race_for_a_story()
-with server():
-    report = call(PLANNER, "GET", "/reports/saga")
-    assert (report["stage"], report["confirmed"], report["pending"]) == ("finished", 250, 0), report
-    use_the_largest_inputs()
+def page_through_delivery():
+    add_campaign("everywhere", ads=["jingle"], formats={"jingle": FORMATS})
+    placements = [f"x{n:063}" for n in range(201)]
+    for placement in reversed(placements):
+        watch("ann", placement=placement, formats=FORMATS)
+    with timed("the largest page of delivery rows"):
+        first = call(PLANNER, "GET", "/reports/everywhere/delivery?limit=200")
+    rest = call(PLANNER, "GET", f"/reports/everywhere/delivery?from={first['next']}")
+    assert [row["placement"] for row in first["rows"] + rest["rows"]] == placements
+
+
+if __name__ == "__main__":
+    with server():
+        race_for_a_story()
+    with server():
+        report = call(PLANNER, "GET", "/reports/saga")
+        assert (report["stage"], report["confirmed"], report["pending"]) == ("finished", 250, 0), report
+        use_the_largest_inputs({})
+    os.environ["DATA"] = "data-with-slots"
+    with server():
+        use_the_largest_inputs(LARGEST_SLOT)
+    os.environ["DATA"] = "data-to-bill"
+    with server():
+        page_through_delivery()
