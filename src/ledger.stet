@@ -3,13 +3,15 @@ import error
 import ./choice { Pick }
 import ./eligibility { Obstacle }
 import ./exposure
-import ./state { Impression, Loss, State, Status, hour_of, keeps_viewer_limits }
+import ./state { Impression, Loss, State, Status, bills_in_step, hour_of, keeps_viewer_limits }
 
 // Records a pending impression of the ad that was picked.
 pub fn reserve(edit state: State, id: Str, pick: Pick, viewer: Str, now: Moment) -> Impression {
   claim if eligibility.viewer_has_room(old state, pick.campaign, viewer, pick.position, now) {
     keeps_viewer_limits(old state, state, now)
   }
+
+  claim bills_in_step(old state, state)
 
   var campaign = state.campaigns.get(pick.campaign) else panic("a picked campaign exists")
   ad = campaign.plan.ads[pick.position]
@@ -109,6 +111,8 @@ pub fn expire_overdue(edit state: State, now: Moment, most: Size) {
       (state.impressions.row(other) is none) == ((old state).impressions.row(other) is none)
     }
 
+    invariant bills_in_step(old state, state)
+
     expire(edit state, id, now)
   }
 }
@@ -121,6 +125,7 @@ fn close(
   at: Moment,
 ) -> Impression {
   require pending.status is :pending and status is not :pending
+  claim bills_in_step(old state, state)
 
   var campaign = state.campaigns.get(pending.campaign) else panic("a campaign is never removed")
   campaign.tally.close_one(status)

@@ -230,8 +230,33 @@ pub State is saved_state.Stored {
     if not tx.skips_proof {
       proved require if before.sightings_match() { after.sightings_match() }
       proved require if before.sightings_match() { keeps_viewer_limits(before, after, tx.now) }
+      proved require if delivery_upgrade == before.delivery_upgrade { bills_in_step(before, after) }
     }
   }
+}
+
+// How many of a campaign's confirmed or pending impressions its delivery rows are short of.
+pub spec fn State.unbilled(self, campaign: Text, is_confirmed: Bool) -> Int {
+  count_of(@campaigns.row(campaign)?.tally else Tally {}, is_confirmed)
+    - @deliveries.entries()
+      .sum(((key, tally)) => if key.0 == campaign { count_of(tally, is_confirmed) } else { 0 })
+}
+
+spec fn count_of(tally: Tally, is_confirmed: Bool) -> Int {
+  if is_confirmed { tally.confirmed } else { tally.pending }
+}
+
+// If a campaign's delivery rows added up to its tally before, they still do.
+pub spec fn bills_in_step(before: State, after: State) -> Bool {
+  every campaign: Text {
+    every is_confirmed: Bool {
+      after.unbilled(campaign, is_confirmed) == before.unbilled(campaign, is_confirmed)
+    }
+  }
+}
+
+pub proof fn all_billed_at_first(campaign: Text, is_confirmed: Bool) {
+  claim State {}.unbilled(campaign, is_confirmed) == 0
 }
 
 // There's a sighting for each subject of each impression that may have appeared, and no other.

@@ -24,7 +24,11 @@ pub fn rotation(state: State, viewer: Str, campaign: Str, plan: Plan, slot: Slot
     // Limits span formats, so an ad that's refused in its best one needn't be tried in another.
     best = plan.ads.map(ad => slot.format_for(plan, ad))
     var positions = List<Size>()
-    for format in wanted {
+    for rank, format in wanted {
+      invariant every position, found in best {
+        if found is some(name) and wanted[..rank].has(name) { positions.has(position) }
+      }
+
       if not best.has(format) { continue }
       next_turn = state.format_turns.get((viewer, campaign, format)) else 0
       positions += turns(plan, next_turn).filter(position => best[position] == format)
