@@ -78,8 +78,7 @@ test "requests that race for a placement don't pass its limit, and expired ones 
     expect put_toys(`[{"name":"games","at_most":2}]`) == 201
     statuses = simulate(only: [], () => tasks.map_index(3, i => ask_on("{i}", "games").status()))
     expect statuses.sorted() == [201, 201, 204]
-    move_clock(6m)
-    wait(3s)
+    wait(5m + 3s)
     expect List.filled_by(3, _ => ask_on("a", "games").status()) == [201, 201, 204]
   })
 }
