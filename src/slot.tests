@@ -1,6 +1,6 @@
 import json
 import tasks
-import server/scenarios { move_clock, wait }
+import server/scenarios { wait }
 import ./plan { Placement }
 import ./scene {
   ad_server, add_group, ask_on, blockers, planner, put_fields, report_on, settle, watch_on,
@@ -73,11 +73,18 @@ test "a limit that's added later counts what was already served there" {
   })
 }
 
-test "requests that race for a placement don't pass its limit, and expired ones free their room" {
+test "requests that race for a placement don't pass its limit" {
   with_server(() => {
     expect put_toys(`[{"name":"games","at_most":2}]`) == 201
     statuses = simulate(only: [], () => tasks.map_index(3, i => ask_on("{i}", "games").status()))
     expect statuses.sorted() == [201, 201, 204]
+  })
+}
+
+test "expired impressions free their room in a placement" {
+  with_server(() => {
+    expect put_toys(`[{"name":"games","at_most":2}]`) == 201
+    expect List.filled_by(3, _ => ask_on("a", "games").status()) == [201, 201, 204]
     wait(5m + 3s)
     expect List.filled_by(3, _ => ask_on("a", "games").status()) == [201, 201, 204]
   })
