@@ -1,7 +1,12 @@
 # Notes
 
 ## Open questions
-None.
+- Should a late confirmation be billed if the total or its placement's `at_most` has filled up since
+  the impression expired? The ticket says 200, but rules 1 and 8 outrank it, so it gets 409 `expired`.
+  It's accepted if it's sent again in time, once there's room.
+- Should the pace refuse a late confirmation too? It doesn't: rule 6 is taken to be about serving, and
+  a busy campaign resells what expires at once, so nearly all would be refused. A campaign can then
+  have more than is due, and isn't served again until it's behind.
 
 ## Rules that must always hold
 1. A campaign's confirmed and pending impressions together never exceed what was purchased.
@@ -10,13 +15,15 @@ None.
 3. A viewer never gets an ad more often than a limit allows, and near-identical ads share a limit,
    whichever campaigns they're in.
 4. A campaign never goes over its hourly ceiling, even when it's catching up.
-5. Each impression is counted once, and its deadline and its outcome never change.
+5. Each impression is counted and billed once, however late or often it's confirmed. Its deadline and
+   its outcome never change, except that one that expired may be confirmed late.
 6. The eligible campaign that's furthest behind gets the request, and none runs ahead of its pace.
    A request only goes without an ad if no campaign is eligible.
 7. An ad is only served in a placement where its campaign runs, and in a format that both it and the
    slot have.
 8. No impression takes a campaign past a placement's `at_most`, even when it's catching up.
 9. A campaign's delivery rows add up to its confirmed and pending counts.
+10. A plan without `late_confirm_seconds` accepts no late confirmation.
 
 ## Other rules
 - A viewer's place in a story is kept for each campaign, so a rerun starts from the first chapter.
@@ -26,12 +33,16 @@ None.
 - A rotation's turn goes by the impression's format, whatever the placement. So a plan without formats
   keeps one turn for a viewer, whichever formats their slots ask for.
 - An impression counts toward a viewer's limit from when it's served until a whole period after it's
-  confirmed or expires, since the ad may have appeared at any time in between.
+  confirmed or expires, whichever is first, since the ad may have appeared at any time in between.
+- A chapter that expired and was served again is billed for each impression that's confirmed, but only
+  the first of those moves the viewer on. They still wait while another is pending.
+- A late confirmation is billed without moving the viewer on if it's from an earlier lap of a looping
+  story, or if the plan has been rewritten so that it wasn't served as what's now their next chapter.
 - A limit or a ceiling that's added or lowered counts what has already been served, and takes none of
   it back.
 - A report blames one limit for each lost request: the first that applies, in the order that README.md
   lists them. Its counts cover the whole run, and a change of plan doesn't reset them.
-- An impression that's pending when its run ends can still be confirmed, so a report can go from
+- An impression can still be confirmed after its run ends, in time or late, so a report can go from
   `ended_short` to `finished`.
 - A new total, run or pattern applies to the whole run, so it changes what's already due.
 - An optional field is unset by leaving it out. A `null` gets 400.
@@ -47,9 +58,10 @@ None.
 - "Furthest behind" is a share of what's due, so that a large campaign can't starve a small one when
   traffic is short.
 - An impression with no outcome expires, and goes back to the purchased total. The ad may have
-  appeared, so it still counts toward the viewer's limits and the hourly ceiling. A later confirmation
-  is refused, since the impression may have been resold. That's so even if this service was down or
-  its disk was full, so more ads can really appear than were purchased.
+  appeared, so it still counts toward the viewer's limits and the hourly ceiling. Unless its plan's
+  `late_confirm_seconds` allows it, a later confirmation is refused, since the impression may have been
+  resold. That's so even if this service was down or its disk was full, so more ads can really appear
+  than were purchased.
 - The ceiling's hour is a clock hour in UTC. An impression counts in the hour that it was handed out,
   even if it appears just after that hour ends.
 - The traffic pattern follows UTC, with no daylight saving.
