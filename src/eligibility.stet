@@ -2,7 +2,7 @@
 import ./exposure
 import ./sequence
 import ./slot { Slot, can_show, runs_in }
-import ./state { State, Tally, hour_of }
+import ./state { Progress, State, hour_of }
 
 // What kept a campaign from a request that it wanted.
 pub type Obstacle =
@@ -137,11 +137,11 @@ pub spec fn placement_has_room(state: State, campaign: Str, slot: Slot) -> Bool 
 // The hour has room, and if the ad is a chapter, it's the viewer's next.
 pub spec fn may_show(state: State, campaign: Str, viewer: Str, position: Int, now: Moment) -> Bool {
   plan = state.campaigns.row(campaign)?.plan else return false
-  tally = state.progress.row((viewer, campaign))?.tally else Tally {}
+  progress = state.progress.row((viewer, campaign)) else Progress {}
   (state.hours.row((campaign, hour_of(now))) else 0) < plan.hourly_ceiling and match plan.order {
     :rotation => true
-    :story => tally.pending == 0 and position == tally.confirmed
-    :looping_story => tally.pending == 0 and position == tally.confirmed % plan.ads.size
+    :story => progress.tally.pending == 0 and position == progress.place()
+    :looping_story => progress.tally.pending == 0 and position == progress.place() % plan.ads.size
   }
 }
 

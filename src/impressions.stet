@@ -84,7 +84,7 @@ fn serve(edit state: State, edit tx: Tx, viewer: Str, slot: Slot) -> ImpressionV
 
   // A story's reply numbers the chapter after the viewer's confirmed ones. A rotation's has none.
   claim if result is some(reply) and (old state).campaigns.row(reply.campaign) is some(campaign) {
-    seen = (old state).progress.row((viewer, reply.campaign))?.tally.confirmed else 0
+    seen = (old state).progress.row((viewer, reply.campaign))?.place() else 0
     match campaign.plan.order {
       :rotation => reply.chapter is none
       :story | :looping_story =>

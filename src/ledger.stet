@@ -3,6 +3,7 @@ import error
 import ./choice { Pick }
 import ./eligibility { Obstacle }
 import ./exposure
+import ./sequence
 import ./state { Impression, Loss, State, Status, bills_in_step, hour_of, keeps_viewer_limits }
 
 // Records a pending impression of the ad that was picked.
@@ -14,6 +15,7 @@ pub fn reserve(edit state: State, id: Str, pick: Pick, viewer: Str, now: Moment)
   claim bills_in_step(old state, state)
 
   var campaign = state.campaigns.get(pick.campaign) else panic("a picked campaign exists")
+  var progress = state.progress_of(viewer, pick.campaign)
   ad = campaign.plan.ads[pick.position]
   impression = Impression {
     campaign: pick.campaign,
@@ -26,9 +28,9 @@ pub fn reserve(edit state: State, id: Str, pick: Pick, viewer: Str, now: Moment)
     status: :pending,
     placement: pick.slot.placement,
     format: pick.slot.format_for(campaign.plan, ad),
+    lap: if campaign.plan.order.is_story { sequence.lap(campaign.plan, progress) } else { none },
   }
 
-  var progress = state.progress_of(viewer, pick.campaign)
   progress.tally.pending += 1
   if impression.format is some(format) {
     state.format_turns.put((viewer, pick.campaign, format), pick.position + 1)
@@ -127,6 +129,7 @@ fn close(
   require pending.status is :pending and status is not :pending
   claim bills_in_step(old state, state)
 
+  is_extra = status is :confirmed and not sequence.is_next_chapter(state, pending)
   var campaign = state.campaigns.get(pending.campaign) else panic("a campaign is never removed")
   campaign.tally.close_one(status)
   state.campaigns.put(pending.campaign, campaign)
@@ -134,6 +137,7 @@ fn close(
 
   var progress = state.progress_of(pending.viewer, pending.campaign)
   progress.tally.close_one(status)
+  if is_extra { progress.extras += 1 }
   state.progress.put((pending.viewer, pending.campaign), progress)
 
   // An expired impression may have appeared, so it keeps its place in its hour.

@@ -14,11 +14,15 @@ pub data Lost {
   at: Moment,
 }
 
+// The chapter that a viewer is waiting for.
+pub data Bookmark { lap: Size = 0, position: Size = 0 }
+
 pub data Model {
   plans: Map<Text, Plan> = Map(),
   groups: Map<Text, Group> = Map(),
   impressions: List<Impression> = [],
   losses: List<Lost> = [],
+  bookmarks: Map<(Text, Text), Bookmark> = Map(),  // by viewer and campaign
   now: Moment,
 }
 
@@ -134,16 +138,33 @@ fn Showing.is_in(self, plan: Plan) -> Bool {
   plan.formats is some(formats) and formats[plan.ads[@position]].has(format)
 }
 
-fn Model.chapter_tries(self, campaign: Str, theirs: [Impression], slot: Slot) -> List<Showing> {
+fn Model.bookmark(self, viewer: Str, campaign: Str) -> Bookmark {
+  @bookmarks.get((viewer, campaign)) else Bookmark {}
+}
+
+fn Model.move_past(edit self, confirmed: Impression) {
+  Impression { viewer, campaign, ad, position, .. } = confirmed
   plan = @plans[campaign]
-  previous = theirs.last_where(it => it.status is :confirmed)
-  next = if previous is some(impression) { impression.position + 1 } else { 0 }
-  if plan.order is :story and next == plan.ads.size {
-    fail Lost { campaign, limit: "story_finished", at: @now }
+  lap = confirmed.lap else return
+  if @bookmark(viewer, campaign) != Bookmark { lap, position } or plan.ads[position] != ad {
+    return
   }
 
+  starts_again = plan.order is :looping_story and position + 1 == plan.ads.size
+  @bookmarks[(viewer, campaign)] = if starts_again {
+    Bookmark { lap: lap + 1 }
+  } else {
+    Bookmark { lap, position: position + 1 }
+  }
+}
+
+fn Model.chapter_tries(self, campaign: Str, viewer: Str, slot: Slot) -> List<Showing> {
+  plan = @plans[campaign]
+  next = @bookmark(viewer, campaign).position
+  if next == plan.ads.size { fail Lost { campaign, limit: "story_finished", at: @now } }
+
   tries = formats_to_try(plan, slot)
-    .map(format => Showing { position: next % plan.ads.size, format })
+    .map(format => Showing { position: next, format })
     .filter(it => it.is_in(plan))
   if tries.is_empty() { fail Lost { campaign, limit: "chapter_format", at: @now } }
   tries
@@ -183,7 +204,7 @@ fn Model.showing_for(self, campaign: Str, viewer: Str, slot: Slot) -> Showing {
   }
 
   tries = if is_story {
-    @chapter_tries(campaign, theirs, slot)
+    @chapter_tries(campaign, viewer, slot)
   } else {
     rotation_tries(plan, theirs, slot)
   }
@@ -238,6 +259,7 @@ pub fn Model.ask(edit self, viewer: Str, slot: Slot) -> Impression? {
       status: :pending,
       placement: slot.placement,
       format,
+      lap: if plan.order is :rotation { none } else { @bookmark(viewer, campaign).lap },
     }
 
     @impressions.push(impression)
@@ -249,11 +271,13 @@ pub fn Model.ask(edit self, viewer: Str, slot: Slot) -> Impression? {
 
 // Returns the code of the refusal, if there is one.
 pub fn Model.settle(edit self, id: Size, appeared: Bool) -> Text? {
-  edit impression = @impressions[id]
+  var impression = @impressions[id]
   outcome: Status = if appeared { :confirmed } else { :missed }
   if impression.status is :pending and @now < impression.closes_at {
     impression.status = outcome
     impression.closes_at = max(@now, impression.served_at)
+    @impressions[id] = impression
+    if appeared { @move_past(impression) }
   }
 
   if impression.status == outcome { return none }

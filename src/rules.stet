@@ -171,17 +171,27 @@ pub State is saved_state.Stored {
     in_order = impressions.all_changes(before.impressions, (_, old_row, new_row) => {
       (none, some(impression)) = (old_row, new_row) else return true
       plan = (campaigns.get(impression.campaign) else return false).plan
-      tally = (progress.get((impression.viewer, impression.campaign)) else return false).tally
+      theirs = progress.get((impression.viewer, impression.campaign)) else return false
       plan.ads.get(impression.position) == impression.ad and match plan.order {
         :rotation => true
-        :story => tally.pending == 1 and impression.position == tally.confirmed
+        :story => theirs.tally.pending == 1 and impression.position == theirs.place()
         :looping_story =>
-          tally.pending == 1 and impression.position == tally.confirmed % plan.ads.size
+          theirs.tally.pending == 1 and impression.position == theirs.place() % plan.ads.size
       }
     })
 
     kept_order = tx.keeps_rule("a chapter follows the last one that was confirmed", in_order)
     proved require kept_order
+
+    none_skipped = progress.all_changes(before.progress, (key, old_row, new_row) => {
+      moved = (new_row?.place() else 0) - (old_row?.place() else 0)
+      confirms_any = (new_row?.tally.confirmed else 0) != (old_row?.tally.confirmed else 0)
+      moved == if confirms_any and confirms_next_chapter(before, after, key) { 1 } else { 0 }
+    })
+
+    kept_places =
+      tx.keeps_rule("confirming a viewer's next chapter moves them on by one", none_skipped)
+    proved require kept_places
 
     same_story = campaigns.all_changes(before.campaigns, (_, old_row, new_row) => {
       (some(was), some(campaign)) = (old_row, new_row) else return true
@@ -289,6 +299,15 @@ pub spec fn keeps_viewer_limits(before: State, after: State, now: Moment) -> Boo
         and exposure.fits_groups(after, new.viewer, new.ad, now, more: 0)
     }
   }
+}
+
+inline fn confirms_next_chapter(before: State, after: State, progress_key: (Text, Text)) -> Bool {
+  not after.impressions.all_changes(before.impressions, (_, _, new_row) => {
+    impression = new_row else return true
+    (impression.viewer, impression.campaign) != progress_key
+      or impression.status is not :confirmed
+      or not sequence.is_next_chapter(before, impression)
+  })
 }
 
 fn is_oversold(row: Campaign?) -> Bool {

@@ -1,13 +1,26 @@
 // The order in which a viewer gets a campaign's ads.
 import ./plan { Plan }
 import ./slot { Slot, can_show }
-import ./state { Progress, State }
+import ./state { Impression, Progress, State }
 
 // Returns the position of the chapter that follows the viewer's confirmed ones, or none if they
 // have finished the story.
 pub fn next_chapter(plan: Plan, progress: Progress) -> Size? {
-  seen = progress.tally.confirmed
+  seen = progress.place()
   if plan.order is :story and seen >= plan.ads.size { none } else { seen % plan.ads.size }
+}
+
+pub fn lap(plan: Plan, progress: Progress) -> Size { progress.place() / plan.ads.size }
+
+// Returns whether confirming this impression would move its viewer on. A chapter that expires is
+// served again, and its story may even be rewritten, so they may not be waiting for it any more.
+pub fn is_next_chapter(state: State, impression: Impression) -> Bool {
+  if not impression.is_chapter { return false }
+  plan = (state.campaigns.get(impression.campaign) else panic("a campaign is never removed")).plan
+  progress = state.progress_of(impression.viewer, impression.campaign)
+  next_chapter(plan, progress) == impression.position
+    and plan.ads[impression.position] == impression.ad
+    and (impression.lap is none or impression.lap == lap(plan, progress))
 }
 
 // Returns the positions of a rotation's ads that fit the slot, in the order to try them.

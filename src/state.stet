@@ -53,6 +53,8 @@ pub data Impression {
   status: Status,
   placement: Name? = none,
   format: Name? = none,
+  // How many times its viewer had finished the story. Earlier releases' chapters have none.
+  lap: Size? = none,
 }
 
 pub data ImpressionIndexes { expires: store.Due }
@@ -89,7 +91,14 @@ pub fn Impression.delivery_key(self) -> DeliveryKey {
 
 // How far one viewer has come in one campaign. Only a rotation uses `next_turn`, for impressions
 // that have no format.
-pub data Progress { tally: Tally = Tally {}, next_turn: Size = 0 }
+pub data Progress {
+  tally: Tally = Tally {},
+  next_turn: Size = 0,
+  extras: Size = 0,  // the confirmed impressions that weren't their next chapter
+}
+
+// Returns how many chapters of a story the viewer has come through, over all of its laps.
+pub fn Progress.place(self) -> Size { @tally.confirmed - @extras }
 
 // The requests that one limit has cost one campaign.
 pub data Loss { requests: Size, last_at: Moment }

@@ -218,6 +218,36 @@ test "a chapter follows the last one that was confirmed" {
   }
 }
 
+const moving_rule = "confirming a viewer's next chapter moves them on by one"
+
+test "a viewer moves on for their next chapter, and for nothing else" {
+  var before = one_pending(Plan { ..late_plan(), order: :looping_story, ads: ["a", "a"] })
+  (position, lap, is_chapter) = (each(0, 1), each(0, 1), each(true, false))
+  _ = before.impressions.update("1", it => { it = Impression { ..it, position, lap, is_chapter } })
+
+  moves_on = each(true, false)
+  rule = rule_against(before, state => {
+    _ = ledger.record_outcome(edit state, "1", true, opening)
+    _ = state.progress.update(("ann", "spring"), it => {
+      it.extras = if moves_on { 0 } else { 1 }
+    })
+  })
+
+  is_next = position == 0 and lap == 0 and is_chapter
+  expect rule == if moves_on == is_next { none } else { moving_rule }
+}
+
+test "two impressions of one chapter don't move a viewer on twice" {
+  var before = one_pending(Plan { ..late_plan(), order: :story, ads: ["a", "b", "c"] })
+  before.force_second()
+  rule = rule_against(before, state => {
+    for id in ["1", "2"] { _ = ledger.record_outcome(edit state, id, true, opening) }
+    _ = state.progress.update(("ann", "spring"), progress => { progress.extras = 0 })
+  })
+
+  expect rule == moving_rule
+}
+
 test "a story that has begun isn't rewritten" {
   rule = rule_against(one_pending(Plan { ..late_plan(), order: :story }), state => {
     _ = state.campaigns.update("spring", campaign => { campaign.plan.ads = ["z", "a"] })
