@@ -96,3 +96,18 @@ test "the largest plan is accepted" {
     expect json.decode<Plan>(planner().get("/campaigns/spring").body) == largest
   })
 }
+
+test "the time for late confirmations is a whole number of seconds, up to ten years" {
+  fields = `"ads":["offer"],"late_confirm_seconds":`
+  with_server(() => {
+    for seconds in ["0", "315360001", "1.5", "null"] {
+      expect put_fields("sale", fields + seconds).status() == 400
+    }
+
+    expect planner().get("/campaigns/sale").status() == 404
+    for seconds in ["1", "315360000"] {
+      expect put_fields("sale", fields + seconds).json_at("late_confirm_seconds") == seconds
+      expect planner().get("/campaigns/sale").json_at("late_confirm_seconds") == seconds
+    }
+  })
+}

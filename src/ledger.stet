@@ -4,7 +4,10 @@ import ./choice { Pick }
 import ./eligibility { Obstacle }
 import ./exposure
 import ./sequence
-import ./state { Impression, Loss, State, Status, bills_in_step, hour_of, keeps_viewer_limits }
+import ./slot { Slot }
+import ./state {
+  Campaign, Impression, Loss, State, Status, bills_in_step, hour_of, keeps_viewer_limits,
+}
 
 // Records a pending impression of the ad that was picked.
 pub fn reserve(edit state: State, id: Str, pick: Pick, viewer: Str, now: Moment) -> Impression {
@@ -80,11 +83,36 @@ pub fn record_outcome(edit state: State, id: Str, appeared: Bool, now: Moment) -
 
   // The job that expires impressions may be running late.
   if impression.status is :expired or now >= impression.closes_at {
-    fail error.conflict("The time to confirm this impression has passed.", code: "expired")
+    if not appeared or not allows_late_confirmation(state, impression, now) {
+      fail error.conflict("The time to confirm this impression has passed.", code: "expired")
+    }
+
+    if impression.status is :expired and not has_room_again(state, impression) {
+      fail error.conflict(
+        "This impression expired, and its campaign's total or its placement is now full.",
+        code: "expired",
+      )
+    }
+
+    // It's only the news that's late: the ad can't have appeared after its deadline.
+    return close(edit state, id, impression, :confirmed, impression.closes_at)
   }
 
   // If the clock was set back, the ad still didn't appear before it was served.
   close(edit state, id, impression, outcome, max(now, impression.served_at))
+}
+
+fn allows_late_confirmation(state: State, impression: Impression, now: Moment) -> Bool {
+  seconds = state.campaign_of(impression).plan.late_confirm_seconds else return false
+  now - impression.closes_at < Duration.from_seconds(seconds)
+}
+
+// An impression that expired went back to its total and its placement, and may have been resold.
+fn has_room_again(state: State, expired: Impression) -> Bool {
+  Campaign { plan, tally } = state.campaign_of(expired)
+  if tally.taken() >= plan.total { return false }
+  listed = Slot { placement: expired.placement }.listed_in(plan) else return true
+  state.room_in(expired.campaign, listed) != 0
 }
 
 // Gives up on a pending impression whose time has passed.
@@ -119,40 +147,36 @@ pub fn expire_overdue(edit state: State, now: Moment, most: Size) {
   }
 }
 
-fn close(
-  edit state: State,
-  id: Str,
-  pending: Impression,
-  status: Status,
-  at: Moment,
-) -> Impression {
-  require pending.status is :pending and status is not :pending
+fn close(edit state: State, id: Str, was: Impression, status: Status, at: Moment) -> Impression {
+  require (was.status, status) is (:pending, :confirmed | :missed | :expired)
+    | (:expired, :confirmed)
   claim bills_in_step(old state, state)
 
-  is_extra = status is :confirmed and not sequence.is_next_chapter(state, pending)
-  var campaign = state.campaigns.get(pending.campaign) else panic("a campaign is never removed")
-  campaign.tally.close_one(status)
-  state.campaigns.put(pending.campaign, campaign)
-  state.edit_delivery(pending, tally => tally.close_one(status))
+  is_extra = status is :confirmed and not sequence.is_next_chapter(state, was)
+  var campaign = state.campaign_of(was)
+  campaign.tally.close_one(was.status, status)
+  state.campaigns.put(was.campaign, campaign)
+  state.edit_delivery(was, tally => tally.close_one(was.status, status))
 
-  var progress = state.progress_of(pending.viewer, pending.campaign)
-  progress.tally.close_one(status)
+  var progress = state.progress_of(was.viewer, was.campaign)
+  progress.tally.close_one(was.status, status)
   if is_extra { progress.extras += 1 }
-  state.progress.put((pending.viewer, pending.campaign), progress)
+  state.progress.put((was.viewer, was.campaign), progress)
 
   // An expired impression may have appeared, so it keeps its place in its hour.
   if status is :missed {
-    served = state.served_in_hour(pending.campaign, pending.served_at)
-    state.hours.put((pending.campaign, hour_of(pending.served_at)), served - 1)
+    served = state.served_in_hour(was.campaign, was.served_at)
+    state.hours.put((was.campaign, hour_of(was.served_at)), served - 1)
   }
 
-  if status is not :confirmed and pending.placement is some(placement) {
-    state.placed.put((pending.campaign, placement), state.taken_in(pending.campaign, placement) - 1)
+  gained = if was.status is :expired { 1 } else if status is :confirmed { 0 } else { -1 }
+  if gained != 0 and was.placement is some(placement) {
+    state.placed.put((was.campaign, placement), state.taken_in(was.campaign, placement) + gained)
   }
 
-  closed = Impression { ..pending, status, closes_at: at }
+  closed = Impression { ..was, status, closes_at: at }
   state.impressions.put(id, closed)
-  state.remove_sightings(id, pending)
+  state.remove_sightings(id, was)
   state.add_sightings(id, closed)
   closed
 }

@@ -1,5 +1,6 @@
 import ./scene { late_plan, opening }
 import ./state { Campaign }
+import ./plan { Plan }
 
 test "the deadline holds even before the impression has been expired" {
   var state = State {}
@@ -32,4 +33,18 @@ test "a batch expires the longest overdue first, and none that still has time" {
     pending = state.impressions.all().to_list().filter(row => row.1.status is :pending)
     expect pending.map(row => row.0).join(" ") == expected
   }
+}
+
+test "the time for a late confirmation is exact, whether or not the impression has been expired" {
+  var state = State {}
+  plan = Plan { ..late_plan(), total: 1, late_confirm_seconds: 60 }
+  state.campaigns.insert("spring", Campaign { plan })
+  pending = reserve(edit state, "1", Pick { campaign: "spring", position: 0 }, "ann", opening)
+  if each(true, false) { expire(edit state, "1", opening + 5m) }
+
+  now = opening + each(5m, 6m - 1us)
+  expect record_outcome(edit state, "1", false, now) fails e and e.client_code() == "expired"
+  expect record_outcome(edit state, "1", true, opening + 6m) fails e
+    and e.client_code() == "expired"
+  expect record_outcome(edit state, "1", true, now) == Impression { ..pending, status: :confirmed }
 }

@@ -269,13 +269,26 @@ pub fn Model.ask(edit self, viewer: Str, slot: Slot) -> Impression? {
   none
 }
 
+fn Model.counts_late(self, impression: Impression) -> Bool {
+  Impression { campaign, placement, closes_at, status, .. } = impression
+  plan = @plans[campaign]
+  seconds = plan.late_confirm_seconds else return false
+  would_oversell = @taken(campaign) + 1 > plan.total or (plan.placements else []).any(it => {
+    placement == it.name and it.at_most is some(at_most) and @taken_in(campaign, it) + 1 > at_most
+  })
+
+  @now < closes_at + 1s * seconds
+    and (status is :pending or (status is :expired and not would_oversell))
+}
+
 // Returns the code of the refusal, if there is one.
 pub fn Model.settle(edit self, id: Size, appeared: Bool) -> Text? {
   var impression = @impressions[id]
   outcome: Status = if appeared { :confirmed } else { :missed }
-  if impression.status is :pending and @now < impression.closes_at {
+  is_in_time = impression.status is :pending and @now < impression.closes_at
+  if is_in_time or (appeared and @counts_late(impression)) {
     impression.status = outcome
-    impression.closes_at = max(@now, impression.served_at)
+    if is_in_time { impression.closes_at = max(@now, impression.served_at) }
     @impressions[id] = impression
     if appeared { @move_past(impression) }
   }

@@ -65,6 +65,7 @@ pub data Plan {
   confirm_within_seconds: Seconds = 300,
   placements: Placements? = none,       // Without these, it runs anywhere.
   formats: Map<Name, Formats>? = none,  // By ad. Without these, every ad fits any slot.
+  late_confirm_seconds: Seconds? = none,
 } where covers_just(formats, ads), "must have formats for each of its ads, and for no other"
 
 fn covers_just(formats: Map<Name, Formats>?, ads: [Name]) -> Bool {

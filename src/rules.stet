@@ -40,7 +40,7 @@ pub State is saved_state.Stored {
     settled_once = impressions.all_changes(before.impressions, (_, old_row, new_row) => {
       impression = new_row else return false
       was = old_row else return impression.status is :pending
-      was.status is :pending
+      (was.status, impression.status) is (:pending, _) | (:expired, :confirmed)
         and impression
           == Impression { ..was, status: impression.status, closes_at: impression.closes_at }
     })
@@ -64,6 +64,10 @@ pub State is saved_state.Stored {
       (some(was), some(impression)) = (old_row, new_row) else return true
       match impression.status {
         :pending => impression.closes_at == was.closes_at
+        :confirmed if was.status is :expired or tx.now >= was.closes_at => impression.closes_at
+            == was.closes_at
+          and before.campaigns.get(was.campaign)?.plan.late_confirm_seconds is some(seconds)
+          and tx.now - was.closes_at < Duration.from_seconds(seconds)
         :confirmed | :missed =>
           tx.now < was.closes_at and impression.closes_at == max(tx.now, was.served_at)
         :expired => tx.now >= was.closes_at and impression.closes_at == was.closes_at

@@ -77,6 +77,7 @@ fn Run.some_plan(edit self) -> Plan {
     order: @one_of(Order.all),
     confirm_within_seconds: @one_of([60, 300, 4000]),
     placements: @some_placements(),
+    late_confirm_seconds: if @rng.below(3) == 0 { none } else { @one_of([60, 600, 20_000]) },
   }
 }
 
@@ -124,7 +125,8 @@ fn Run.ask(edit self) {
 }
 
 fn Run.settle(edit self) {
-  id = Size.of(@model.impressions.size - 1 - @rng.below(3)) else return
+  age = @rng.below(@one_of([3, 3, 12]))
+  id = Size.of(@model.impressions.size - 1 - age) else return
   appeared = @rng.below(4) > 0
   if @model.settle(id, appeared) is some(refusal) {
     expect ledger.record_outcome(edit @state, "{id}", appeared, @model.now) fails e

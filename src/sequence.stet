@@ -16,7 +16,7 @@ pub fn lap(plan: Plan, progress: Progress) -> Size { progress.place() / plan.ads
 // served again, and its story may even be rewritten, so they may not be waiting for it any more.
 pub fn is_next_chapter(state: State, impression: Impression) -> Bool {
   if not impression.is_chapter { return false }
-  plan = (state.campaigns.get(impression.campaign) else panic("a campaign is never removed")).plan
+  plan = state.campaign_of(impression).plan
   progress = state.progress_of(impression.viewer, impression.campaign)
   next_chapter(plan, progress) == impression.position
     and plan.ads[impression.position] == impression.ad

@@ -13,8 +13,8 @@ pub data Tally { confirmed: Size = 0, pending: Size = 0 }
 
 pub fn Tally.taken(self) -> Size { @confirmed + @pending }
 
-pub fn Tally.close_one(edit self, status: Status) {
-  @pending -= 1
+pub fn Tally.close_one(edit self, was: Status, status: Status) {
+  if was is :pending { @pending -= 1 }
   if status is :confirmed { @confirmed += 1 }
 }
 
@@ -37,7 +37,7 @@ pub GroupIndexes is store.Indexes<Text, Group> {
 }
 
 // An impression is `missed` if the ad server said that it didn't appear, and `expired` if the ad
-// server said nothing in time.
+// server said nothing in time. An expired one may still be confirmed, if its plan allows.
 pub type Status = pending | confirmed | missed | expired
 
 // An ad that was handed out for a viewer.
@@ -145,6 +145,10 @@ pub fn hour_of(time: Moment) -> Int {
   claim result * 3600 <= time.seconds() < (result + 1) * 3600
 
   time.seconds().floor_div(3600)
+}
+
+pub fn State.campaign_of(self, impression: Impression) -> Campaign {
+  @campaigns.get(impression.campaign) else panic("a campaign is never removed")
 }
 
 pub fn State.served_in_hour(self, campaign: Str, time: Moment) -> Size {

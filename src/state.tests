@@ -113,6 +113,34 @@ test "no outcome is taken once the deadline has come" {
   expect rule == closing_rule
 }
 
+test "a late confirmation needs its plan's leave, and keeps its deadline" {
+  var before = one_pending(Plan { ..late_plan(), late_confirm_seconds: 60 })
+  if each(true, false) { ledger.expire(edit before, "1", deadline) }
+  var confirmed = copy before
+  _ = ledger.record_outcome(edit confirmed, "1", true, deadline)
+
+  (is_allowed, delay, shift) = (each(true, false), each(0s, 1m - 1ms, 1m), each(0s, 1ms))
+  _ = confirmed.impressions.update("1", impression => { impression.closes_at += shift })
+  if not is_allowed {
+    _ = before.campaigns.update("spring", it => { it.plan = late_plan() })
+  }
+
+  rule = rule_against(before, state => { state = copy confirmed }, now: deadline + delay)
+  expect rule == if is_allowed and delay < 1m and shift == 0s { none } else { closing_rule }
+}
+
+test "an expired impression can only become confirmed" {
+  var expired = one_pending(Plan { ..late_plan(), late_confirm_seconds: 60 })
+  ledger.expire(edit expired, "1", deadline)
+  (status, pending) = each((Status.missed, 0), (Status.pending, 1))
+  rule = rule_against(expired, state => {
+    _ = state.impressions.update("1", impression => { impression.status = status })
+    _ = state.campaigns.update("spring", campaign => { campaign.tally.pending = pending })
+  })
+
+  expect rule == "an impression is settled once, and then kept"
+}
+
 test "an impression doesn't expire early" {
   rule = rule_against(
     one_pending(),
