@@ -1,10 +1,11 @@
 // Confirmations that arrive after their impression's deadline.
+import tasks
 import time
-import server/scenarios { Reply, kill, start, wait }
-import ./plan { Formats, Limit, Name, Plan }
+import server/scenarios { Reply, kill, move_clock, start, wait }
+import ./plan { Formats, Limit, Name, Order, Placement, Plan }
 import ./scene {
-  add_campaign, ask, ask_on, blockers, late_plan, opening, planner, put_plan, report_on, settle,
-  watch_on, with_server,
+  ad_server, watch, add_campaign, ask, ask_on, blockers, late_plan, opening, planner, put_plan,
+  report_on, settle, watch_on, with_server,
 }
 
 with scenarios
@@ -154,5 +155,131 @@ test "a late confirmation can finish a campaign whose run has ended" {
     wait_until(30)
     expect settle(served, true).status() == 200
     expect report_on("sale").stage is :finished
+  })
+}
+
+test "a late confirmation doesn't take a campaign past its total, or past a placement's limit" {
+  plan = each(
+    Plan { ..offer(), total: 1 },
+    Plan { ..offer(), placements: [Placement { name: "news", at_most: 1 }] },
+  )
+
+  resale_appears = each(true, false)
+  with_sale(plan, () => {
+    first = ask_on("a", "news")
+    wait_until(20)
+    resale = ask_on("b", "news")
+    refusal = settle(first, true)
+    expect refusal.status() == 409 and refusal.text_at("error") == "expired"
+    expect counts() == "0 confirmed, 1 pending"
+
+    expect settle(resale, resale_appears).status() == 200
+    expect settle(first, true).status() == if resale_appears { 409 } else { 200 }
+    expect counts() == "1 confirmed, 0 pending" and ask_on("c", "news").status() == 204
+  })
+}
+
+test "a late confirmation is billed though its placement was dropped and the ceiling is full" {
+  with_sale(Plan { ..offer(), hourly_ceiling: 1 }, () => {
+    served = ask_on("a", "news")
+    wait_until(20)
+    change_plan(Plan { ..offer(), hourly_ceiling: 1, placements: [Placement { name: "sport" }] })
+    expect settle(served, true).status() == 200
+    expect rows() == `[{"placement":"news","ad":"offer","confirmed":1,"pending":0}]`
+  })
+}
+
+test "a late confirmation is billed though the campaign is on its pace, which then holds it back" {
+  with_sale(Plan { ..offer(), total: 24, starts: opening }, () => {
+    first = ask("a")
+    wait_until(20)
+    expect watch("b", 2) == "offer -"
+    expect settle(first, true).status() == 200
+    move_clock(1h)
+    expect report_on("sale").due == 2 and watch("b", 1) == "-"
+  })
+}
+
+test "a chapter that's confirmed twice is billed twice, and doesn't skip the next" {
+  (order, late_one_is_first) = (each(Order.story, Order.looping_story), each(true, false))
+  with_sale(Plan { ..story(), order }, () => {
+    expired = ask("a")
+    wait_until(20)
+    again = ask("a")
+    for served in if late_one_is_first { [expired, again] } else { [again, expired] } {
+      expect settle(served, true).int_at("chapter") == 1
+    }
+
+    expect counts() == "2 confirmed, 0 pending"
+    expect watch("a", 3) == if order is :story { "lost home -" } else { "lost home leaving" }
+  })
+}
+
+test "a viewer whose chapter is confirmed late waits until its repeat is settled" {
+  with_sale(story(), () => {
+    expired = ask("a")
+    wait_until(20)
+    again = ask("a")
+    expect settle(expired, true).status() == 200 and ask("a").status() == 204
+    expect settle(again, false).status() == 200 and watch("a", 1) == "lost"
+  })
+}
+
+test "a late confirmation only moves a viewer on in the lap that it's from" {
+  with_sale(Plan { ..story(), order: :looping_story }, () => {
+    first_lap = ask("a")
+    wait_until(20)
+    expect watch("a", 3) == "leaving lost home"
+    expect settle(first_lap, true).status() == 200
+
+    second_lap = ask("a")
+    expect second_lap.int_at("chapter") == 1
+    wait_until(40)
+    expect settle(second_lap, true).status() == 200 and watch("a", 1) == "lost"
+  })
+}
+
+test "a late confirmation doesn't skip a chapter of a story that was written since" {
+  with_sale(each(offer(), story()), () => {
+    served = ask("a")
+    wait_until(20)
+    change_plan(Plan { ..story(), ads: ["packing", "leaving"] })
+    expect settle(served, true).status() == 200 and counts() == "1 confirmed, 0 pending"
+    expect watch("a", 3) == "packing leaving -"
+  })
+}
+
+test "of two late confirmations and a request that race for the last impression, one wins" {
+  with_sale(Plan { ..offer(), total: 1 }, () => {
+    first = ask("a")
+    wait_until(15)
+    expired = [first, ask("b")]
+    wait_until(30)
+    statuses = simulate(only: [], () => tasks.map_index(3, i => {
+      if i < 2 { settle(expired[i], true).status() } else { ask("c").status() }
+    }))
+
+    expect statuses is [200, 409, 204] | [409, 200, 204] | [409, 409, 201]
+  })
+}
+
+test "whatever fails, a late confirmation that's sent many times is billed once" {
+  with_sale(Plan { ..story(), late_confirm_seconds: 86_400 }, () => {
+    served = ask("a")
+    wait_until(10)
+    _ = simulate(() => tasks.map_index(2, _ => settle(served, true)))
+    expect settle(served, true).status() == 200
+    expect rows() == `[{"ad":"leaving","confirmed":1,"pending":0}]` and watch("a", 1) == "lost"
+  })
+}
+
+test "a refusal isn't replayed for its idempotency key" {
+  with_sale(Plan { ..offer(), late_confirm_seconds: none }, () => {
+    path = "/impressions/{ask("a").text_at("id")}/outcome"
+    client = ad_server().with_header("idempotency-key", "outcome-1")
+    wait_until(20)
+    expect client.put(path, `{"appeared":true}`).status() == 409
+    change_plan(offer())
+    expect client.put(path, `{"appeared":true}`).status() == 200
   })
 }
