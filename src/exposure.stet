@@ -227,6 +227,18 @@ fn recent_count(
   recent.limit(limit.impressions + 1).count()
 }
 
+// Returns whether the viewer has a confirmed impression of the campaign that closed after `since`.
+pub fn has_confirmed_since(state: State, viewer: Str, campaign: Str, since: Moment) -> Bool {
+  later = state.sightings.all()
+    .under((viewer, Subject.campaign.name, campaign))
+    .after(sightings_at(viewer, :campaign, campaign, since))
+  for row in later {
+    if state.impressions.get(row.key().4)?.status is some(:confirmed) { return true }
+  }
+
+  false
+}
+
 inline fn sightings_at(
   viewer: Str,
   subject: Subject,

@@ -1,4 +1,5 @@
 // The order in which a viewer gets a campaign's ads.
+import ./exposure
 import ./plan { Plan }
 import ./slot { Slot, can_show }
 import ./state { Impression, Progress, State }
@@ -18,9 +19,15 @@ pub fn is_next_chapter(state: State, impression: Impression) -> Bool {
   if not impression.is_chapter { return false }
   plan = state.campaign_of(impression).plan
   progress = state.progress_of(impression.viewer, impression.campaign)
-  next_chapter(plan, progress) == impression.position
-    and plan.ads[impression.position] == impression.ad
-    and (impression.lap is none or impression.lap == lap(plan, progress))
+  chapter = next_chapter(plan, progress) else return false
+  if impression.position != chapter or impression.ad != plan.ads[chapter] { return false }
+  if impression.lap is some(served_in) { return served_in == lap(plan, progress) }
+
+  // An earlier release served it. To be on a later lap, its viewer has confirmed others since.
+  lap(plan, progress) == 0
+    or not exposure.has_confirmed_since(
+      state, impression.viewer, impression.campaign, impression.closes_at,
+    )
 }
 
 // Returns the positions of a rotation's ads that fit the slot, in the order to try them.

@@ -9,6 +9,7 @@ import ./plan { Limit, Plan }
 import ./scene {
   ad_server, add_campaign, add_group, late_plan, opening, planner, token_settings, watch,
 }
+import ./slot { Slot }
 import ./state { Campaign, CampaignIndexes, Impression, ImpressionIndexes, Progress }
 
 fn State.forget_sightings(edit self) {
@@ -78,6 +79,35 @@ test "batches of any size add the delivery rows that serving would have" {
   while state.delivery_upgrade is not :finished { count_batch(edit state, size) }
 
   expect expected.size == 1 and state.deliveries.all().to_list() == expected
+}
+
+fn State.serve_without_lap(edit self, id: Str, position: Size, now: Moment) {
+  served = ledger.reserve(edit self, id, Pick { campaign: "saga", position }, "ann", now)
+  @impressions.put(id, Impression { ..served, lap: none })
+}
+
+fn State.chapter_after_confirming(edit self, id: Str, now: Moment) -> Size? {
+  _ = ledger.record_outcome(edit self, id, true, now)
+  choice.choose(self, "ann", Slot {}, now).pick?.position
+}
+
+test "a chapter that an earlier release served only moves its viewer on in its own lap" {
+  var state = State {}
+  plan = Plan { ..late_plan(), order: :looping_story, ads: ["a", "b"], late_confirm_seconds: 3600 }
+  state.campaigns.insert("saga", Campaign { plan })
+  state.serve_without_lap("stale", 0, opening)
+  ledger.expire(edit state, "stale", opening + 5m)
+  for position in 0..2 {
+    state.serve_without_lap("{position}", position, opening + 6m)
+    _ = ledger.record_outcome(edit state, "{position}", true, opening + 6m)
+  }
+
+  expect state.chapter_after_confirming("stale", opening + 7m) == 0
+
+  state.serve_without_lap("current", 0, opening + 7m)
+  now = opening + each(8m, 20m)
+  ledger.expire(edit state, "current", now)
+  expect state.chapter_after_confirming("current", now) == 1
 }
 
 // The tables in which the first release kept its impressions.
