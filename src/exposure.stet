@@ -229,9 +229,30 @@ fn recent_count(
 
 // Returns whether the viewer has a confirmed impression of the campaign that closed after `since`.
 pub fn has_confirmed_since(state: State, viewer: Str, campaign: Str, since: Moment) -> Bool {
+  claim result == not every key: Sighting {
+    if state.sightings.row(key) is not none
+        and key.0 == viewer
+        and key.1 == Subject.campaign.name
+        and key.2 == campaign
+        and key.3 > since {
+      state.impressions.row(key.4)?.status is not some(:confirmed)
+    }
+  }
+
   later = state.sightings.all()
     .under((viewer, Subject.campaign.name, campaign))
     .after(sightings_at(viewer, :campaign, campaign, since))
+  prove every key: Sighting {
+    later.plan.rows.has(key)
+      == (state.sightings.row(key) is not none
+        and key.0 == viewer
+        and key.1 == Subject.campaign.name
+        and key.2 == campaign
+        and key.3 > since)
+  } by {
+    sightings_go_by_time(viewer, :campaign, campaign, since, key)
+  }
+
   for row in later {
     if state.impressions.get(row.key().4)?.status is some(:confirmed) { return true }
   }

@@ -74,6 +74,29 @@ pub fn record_outcome(edit state: State, id: Str, appeared: Bool, now: Moment) -
 
   claim state.impressions.differs_only_at((old state).impressions, id)
 
+  // Just the late confirmations that the plan allows and has room for are accepted. They count
+  // toward a viewer's limits and the ceiling as the expired impression did.
+  claim if (old state).impressions.row(id) is some(was)
+      and (was.status is :expired or (was.status is :pending and now >= was.closes_at)) {
+    succeeds == (appeared and may_confirm_late(old state, was, now))
+      and identical(state.hours, (old state).hours)
+      and if succeeds { result == Impression { ..was, status: :confirmed } }
+  }
+
+  // An impression is billed when it's first confirmed, and never again.
+  claim if (old state).impressions.row(id)?.status is some(:confirmed) {
+    succeeds == appeared and identical(state, old state)
+  }
+
+  claim if fails { identical(state, old state) }
+
+  // A viewer only moves on from the chapter that they're waiting for, when it's confirmed.
+  claim if succeeds
+      and (old state).impressions.row(id) is some(was)
+      and was.status is :pending | :expired {
+    sequence.moves_on_rightly(old state, state, was, appeared)
+  }
+
   impression = error.found(state.impressions.get(id))
   outcome: Status = if appeared { :confirmed } else { :missed }
   if impression.status == outcome { return impression }
@@ -100,6 +123,17 @@ pub fn record_outcome(edit state: State, id: Str, appeared: Bool, now: Moment) -
 
   // If the clock was set back, the ad still didn't appear before it was served.
   close(edit state, id, impression, outcome, max(now, impression.served_at))
+}
+
+spec fn may_confirm_late(state: State, impression: Impression, now: Moment) -> Bool {
+  Campaign { plan, tally } = state.campaigns.row(impression.campaign) else return false
+  seconds = plan.late_confirm_seconds else return false
+  has_room = tally.confirmed + tally.pending < plan.total
+    and eligibility.placement_has_room(state, impression.campaign, Slot {
+      placement: impression.placement,
+    })
+
+  now - impression.closes_at < 1s * seconds and (impression.status is :pending or has_room)
 }
 
 fn allows_late_confirmation(state: State, impression: Impression, now: Moment) -> Bool {
@@ -142,6 +176,11 @@ pub fn expire_overdue(edit state: State, now: Moment, most: Size) {
     }
 
     invariant bills_in_step(old state, state)
+    invariant every key: (Text, Text) {
+      (state.progress.row(key)?.extras else 0) == ((old state).progress.row(key)?.extras else 0)
+        and (state.progress.row(key)?.tally.confirmed else 0)
+          == ((old state).progress.row(key)?.tally.confirmed else 0)
+    }
 
     expire(edit state, id, now)
   }

@@ -187,14 +187,23 @@ pub State is saved_state.Stored {
     kept_order = tx.keeps_rule("a chapter follows the last one that was confirmed", in_order)
     proved require kept_order
 
-    none_skipped = progress.all_changes(before.progress, (key, old_row, new_row) => {
-      moved = (new_row?.place() else 0) - (old_row?.place() else 0)
-      confirms_any = (new_row?.tally.confirmed else 0) != (old_row?.tally.confirmed else 0)
-      moved == if confirms_any and confirms_next_chapter(before, after, key) { 1 } else { 0 }
+    moved_on = impressions.all_changes(before.impressions, (_, old_row, new_row) => {
+      (some(was), some(impression)) = (old_row, new_row) else return true
+      if impression.status is not :confirmed { return true }
+      moved = after.progress_of(was.viewer, was.campaign).place()
+        - before.progress_of(was.viewer, was.campaign).place()
+      moved == if sequence.is_next_chapter(before, was) { 1 } else { 0 }
     })
 
-    kept_places =
-      tx.keeps_rule("confirming a viewer's next chapter moves them on by one", none_skipped)
+    others_stayed = progress.all_changes(before.progress, (_, old_row, new_row) => {
+      (was, theirs) = (old_row else Progress {}, new_row else Progress {})
+      theirs.tally.confirmed > was.tally.confirmed or theirs.extras == was.extras
+    })
+
+    kept_places = tx.keeps_rule(
+      "confirming a viewer's next chapter moves them on by one",
+      moved_on and others_stayed,
+    )
     proved require kept_places
 
     same_story = campaigns.all_changes(before.campaigns, (_, old_row, new_row) => {
@@ -303,15 +312,6 @@ pub spec fn keeps_viewer_limits(before: State, after: State, now: Moment) -> Boo
         and exposure.fits_groups(after, new.viewer, new.ad, now, more: 0)
     }
   }
-}
-
-inline fn confirms_next_chapter(before: State, after: State, progress_key: (Text, Text)) -> Bool {
-  not after.impressions.all_changes(before.impressions, (_, _, new_row) => {
-    impression = new_row else return true
-    (impression.viewer, impression.campaign) != progress_key
-      or impression.status is not :confirmed
-      or not sequence.is_next_chapter(before, impression)
-  })
 }
 
 fn is_oversold(row: Campaign?) -> Bool {

@@ -30,6 +30,27 @@ pub fn is_next_chapter(state: State, impression: Impression) -> Bool {
     )
 }
 
+// What an impression's outcome does to its viewer's place. This leaves open whether a chapter from
+// an earlier release is in the right lap.
+pub spec fn moves_on_rightly(
+  before: State,
+  after: State,
+  impression: Impression,
+  appeared: Bool,
+) -> Bool {
+  plan = before.campaigns.row(impression.campaign)?.plan else return false
+  key = (impression.viewer, impression.campaign)
+  place = before.progress.row(key)?.place() else 0
+  moved = (after.progress.row(key)?.place() else 0) - place
+  is_awaited = appeared
+    and impression.is_chapter
+    and plan.ads.get(impression.position) == impression.ad
+    and impression.position == if plan.order is :story { place } else { place % plan.ads.size }
+  if not is_awaited { return moved == 0 }
+  served_in = impression.lap else return moved is 0 | 1
+  moved == if served_in == place / plan.ads.size { 1 } else { 0 }
+}
+
 // Returns the positions of a rotation's ads that fit the slot, in the order to try them.
 pub fn rotation(state: State, viewer: Str, campaign: Str, plan: Plan, slot: Slot) -> List<Size> {
   claim every position in result {

@@ -95,7 +95,7 @@ pub data Progress {
   tally: Tally = Tally {},
   next_turn: Size = 0,
   extras: Size = 0,  // the confirmed impressions that weren't their next chapter
-}
+} where extras <= tally.confirmed
 
 // Returns how many chapters of a story the viewer has come through, over all of its laps.
 pub fn Progress.place(self) -> Size { @tally.confirmed - @extras }
