@@ -179,13 +179,16 @@ fn whole_run(seed: u64) -> Run {
 test "a whole run agrees with a plain list of impressions" (seed: u64) { _ = whole_run(seed) }
 
 test "those runs meet every limit and every refusal" {
-  var met = Set<Text>()
+  var met = Set<Text>(), extra_chapters = 0
   for seed in 0..10 {
     run = whole_run(u64(seed))
     met.add_all(run.refusals)
     met.extend(run.model.losses.map(lost => lost.limit))
+    extra_chapters += run.model.impressions.count(it => it.is_chapter and it.status is :confirmed)
+      - run.state.progress.all().values().sum(progress => progress.place())
   }
 
+  expect extra_chapters > 0  // Only a late confirmation can lead to one.
   expect met.keys().sorted() == [
     "already_settled", "chapter_format", "empty_run", "expired", "group_limit", "hourly_ceiling",
     "order_is_fixed", "placement_limit", "spoils_story", "story_finished", "total_too_low",

@@ -124,6 +124,35 @@ def page_through_delivery():
     assert [row["placement"] for row in first["rows"] + rest["rows"]] == placements
 
 
+def serve_and_let_expire(viewers):
+    served = [call(AD_SERVER, "POST", "/impressions", {"viewer": viewer} | LARGEST_SLOT, expect=(201,))
+              for viewer in viewers]
+    deadline = time.monotonic() + 60
+    while call(PLANNER, "GET", "/reports/backlog")["pending"]:
+        assert time.monotonic() < deadline, "they didn't expire"
+        time.sleep(0.1)
+    return served
+
+
+def confirm_a_backlog():
+    """The largest plan's total is served twice over, and each ad is confirmed late, twice."""
+    add_campaign("backlog", **largest_lists(0), total=100, order="looping_story",
+                 confirm_within_seconds=1, late_confirm_seconds=315_360_000)
+    viewers = [f"{n:0256}" for n in range(100)]
+    served = serve_and_let_expire(viewers) + serve_and_let_expire(viewers)
+
+    def confirm(impression):
+        path = f"/impressions/{impression['id']}/outcome"
+        return call(AD_SERVER, "PUT", path, {"appeared": True}, expect=(200, 409))
+
+    with timed("400 late confirmations"), concurrent.futures.ThreadPoolExecutor(16) as pool:
+        replies = list(pool.map(confirm, [it for it in served for _ in range(2)]))
+    answers = collections.Counter(reply.get("error") or reply["status"] for reply in replies)
+    assert answers == {"confirmed": 200, "expired": 200}, answers
+    [row] = call(PLANNER, "GET", "/reports/backlog/delivery")["rows"]
+    assert (row["confirmed"], row["pending"]) == (100, 0), row
+
+
 if __name__ == "__main__":
     with server():
         race_for_a_story()
@@ -137,3 +166,6 @@ if __name__ == "__main__":
     os.environ["DATA"] = "data-to-bill"
     with server():
         page_through_delivery()
+    os.environ["DATA"] = "data-with-a-backlog"
+    with server():
+        confirm_a_backlog()
