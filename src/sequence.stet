@@ -17,7 +17,15 @@ pub fn lap(plan: Plan, progress: Progress) -> Size { progress.place() / plan.ads
 // served again, and its story may even be rewritten, so they may not be waiting for it any more.
 pub fn is_next_chapter(state: State, impression: Impression) -> Bool {
   if not impression.is_chapter { return false }
-  plan = state.campaign_of(impression).plan
+
+  // Unlike `get`, this doesn't copy a large plan.
+  state.campaigns.read(
+    impression.campaign,
+    campaign => is_next_in(campaign.plan, state, impression),
+  ) else panic("a campaign is never removed")
+}
+
+fn is_next_in(plan: Plan, state: State, impression: Impression) -> Bool {
   progress = state.progress_of(impression.viewer, impression.campaign)
   chapter = next_chapter(plan, progress) else return false
   if impression.position != chapter or impression.ad != plan.ads[chapter] { return false }
