@@ -92,6 +92,17 @@ fn serve(edit state: State, edit tx: Tx, viewer: Str, slot: Slot) -> ImpressionV
     }
   }
 
+  // A chapter is saved with its viewer's lap, so that confirming it moves them on in that lap
+  // alone.
+  claim if result is some(reply)
+      and (old state).campaigns.row(reply.campaign) is some(campaign)
+      and campaign.plan.order is not :rotation {
+    seen = (old state).progress.row((viewer, reply.campaign))?.place() else 0
+    state.impressions.row(reply.id) is some(saved)
+      and saved.is_chapter
+      and saved.lap == seen / campaign.plan.ads.size
+  }
+
   // Asking never settles an impression, or takes one that isn't handed out.
   claim every other: Text {
     result?.id == other or state.impressions.row(other) == (old state).impressions.row(other)
