@@ -250,11 +250,13 @@ test "a late confirmation doesn't skip a chapter of a story that was written sin
 }
 
 test "of two late confirmations and a request that race for the last impression, one wins" {
-  with_sale(Plan { ..offer(), total: 1 }, () => {
+  with_server(() => {
+    add_campaign("sale", Plan { ..offer(), total: 1, confirm_within_seconds: 1 })
     first = ask("a")
-    wait_until(15)
+    wait(1.1s)
     expired = [first, ask("b")]
-    wait_until(30)
+    wait(1.1s)
+    change_plan(Plan { ..offer(), total: 1 })
     statuses = simulate(only: [], () => tasks.map_index(3, i => {
       if i < 2 { settle(expired[i], true).status() } else { ask("c").status() }
     }))
