@@ -47,3 +47,50 @@ The owner has already accepted these, and they behave as NOTES.md says:
   a rotation just before the story began.
 - A spoiler that the first release saved (`a, c` beside `a, b, a, c`) still showed `c` before `b` after
   the upgrade, with no warning in the log.
+
+## 2027-01-08, a second review, at a4349c0
+
+**No bug found.** This one looked where the first didn't. On the built server:
+- 24 callers racing across the end of a real clock hour. A ceiling of 200 gave just 200 on each side,
+  daily and weekly patterns and runs switched on the hour, and a viewer's limit carried over. Outcomes
+  for the old hour's ads, missed or late, neither freed nor used room in the new one.
+- Writes failing six times under a file size limit, with kills, SIGTERMs and 24 callers retrying under
+  their idempotency keys. They had 22,384 confirmations accepted, and just those were billed.
+- 508,888 impressions falling overdue while writes failed, with a memory limit of 128 MB. They expired
+  within 25 s of writes working again, and requests were served meanwhile.
+- Twenty minutes of load on 20 campaigns with groups, confirming 30 s later and abandoning one in 20.
+  Of 2.5 million impressions, the 2,414,158 that were confirmed matched the reports, before and after a
+  kill. No request failed, it didn't slow as the data grew, and it used about 200 MB.
+- 3,001 campaigns all turning one viewer away (42 ms), new groups for a viewer with 142,691 confirmed
+  ads, and 200 of the largest plans expiring together in 128 MB.
+- Paging on after a restart, from a delivery row that had since gone. The data folder replaced while in
+  use (writes got 503, and nothing was lost), and reached through a link.
+- Time zones, leap seconds and runs under a millisecond; malformed bodies, paths and queries; long
+  idempotency keys; and two tokens under one name.
+
+In scenes that weren't committed: a full disk and then a power loss, the clock set back by 30 s and by
+2 h with and without a restart, the clock a day fast, and a repeated outcome after 400 days.
+
+### For the owner to decide
+These follow the first review's six. The first matters most.
+
+7. **One ad that never appears can take every request, and no report says so.** `good` has 100 confirmed
+   and is 50,000 behind. `broken` is added, with a total of 100, a ceiling of 10 and a limit of one a day
+   for each viewer. Its ad always gets `{"appeared": false}`, as it would if its file were missing. Of
+   the next 1,000 requests from 50 viewers, each settled before the next, `broken` got all 1,000. A
+   missed ad counts toward nothing, so it stays furthest behind, and the spec says that it then wins.
+   Both reports had `unreachable` 0 and an empty `blocked_by`, which README.md explains as being short
+   of slots or sharing them. That's untrue of `broken`. Should reports count missed ads, or should a
+   run of them hold a campaign back?
+8. **A clock that's briefly fast can stall a campaign for as long as it was fast by.** In a scene, a
+   25-hour campaign of 100 was served 97 at its start, while the clock was a day ahead. Two hours after
+   the clock was put right they were still pending, with 9 due, and a request got 204. An ad from before
+   the jump got 409 `expired`, though it was confirmed before its `confirm_by`.
+9. **`GET /healthz` says 200 `ok` while nothing can be saved.** With the disk full, every request for an
+   ad and every new confirmation got 507, so a monitor that watches only that route would miss the
+   outage. Overdue impressions also stay `pending` in reports until there's room.
+10. **A rotation shows one-time viewers only its first ad.** With `a`, `b` and `c`, 300 new viewers all
+    got `a`. NOTES.md says so, but a planner who expects an even split wouldn't get one.
+11. **README.md doesn't say how to protect the billing record.** With a `DATA` folder that isn't there,
+    the server starts empty. Only its log mentions `DATA_THERE=1`, which is meant to prevent that, and
+    that there's no backup.
