@@ -2,7 +2,7 @@
 import json { Json }
 import server/scenarios { Reply, TestClient, as_user }
 import ./main
-import ./plan { DistinctAds, Group, Limit, Plan, Repeats }
+import ./plan { Ads, DistinctAds, Group, Limit, Plan, Repeats }
 import ./reports { Report }
 
 const planner_token = "planner-token-for-tests"
@@ -36,6 +36,18 @@ pub fn late_plan() -> Plan {
     viewer_limits: [],
     ads: ["a"],
     order: :rotation,
+  }
+}
+
+// A large rotation that's halfway through its two days.
+pub fn midway_plan(ads: Ads) -> Plan {
+  Plan {
+    ..late_plan(),
+    total: 100_000,
+    hourly_ceiling: 100_000,
+    starts: opening - 24h,
+    ends: opening + 24h,
+    ads,
   }
 }
 
