@@ -106,7 +106,7 @@ pub fn Visit.offer_from(edit self, state: State, campaign: Str) -> Offer {
   :blocked(:group_limit(full_group))
 }
 
-// The campaign has an ad that fits the slot, and that no limit keeps from this viewer.
+// The campaign has an ad that fits the slot, and that no limit or hold keeps from this viewer.
 pub spec fn has_ad_for(state: State, campaign: Str, viewer: Str, slot: Slot, now: Moment) -> Bool {
   plan = state.campaigns.row(campaign)?.plan else return false
   placement_has_room(state, campaign, slot) and any position in 0..plan.ads.size {
@@ -134,8 +134,10 @@ pub spec fn placement_has_room(state: State, campaign: Str, slot: Slot) -> Bool 
   }
 }
 
-// The hour has room, and if the ad is a chapter, it's the viewer's next.
+// The campaign isn't held back, its hour has room, and if the ad is a chapter, it's the viewer's
+// next.
 pub spec fn may_show(state: State, campaign: Str, viewer: Str, position: Int, now: Moment) -> Bool {
+  if state.is_held_back(campaign, now) { return false }
   plan = state.campaigns.row(campaign)?.plan else return false
   progress = state.progress.row((viewer, campaign)) else Progress {}
   (state.hours.row((campaign, hour_of(now))) else 0) < plan.hourly_ceiling and match plan.order {

@@ -17,10 +17,14 @@ pub data Lost {
 // The chapter that a viewer is waiting for.
 pub data Bookmark { lap: Size = 0, position: Size = 0 }
 
+// An outcome that was accepted, the first time that it was sent.
+pub data Recorded { campaign: Text, appeared: Bool, at: Moment }
+
 pub data Model {
   plans: Map<Text, Plan> = Map(),
   groups: Map<Text, Group> = Map(),
   impressions: List<Impression> = [],
+  outcomes: List<Recorded> = [],
   losses: List<Lost> = [],
   bookmarks: Map<(Text, Text), Bookmark> = Map(),  // by viewer and campaign
   now: Moment,
@@ -183,9 +187,16 @@ fn rotation_tries(plan: Plan, theirs: [Impression], slot: Slot) -> List<Showing>
   tries.filter(it => it.is_in(plan))
 }
 
+fn Model.keeps_missing(self, campaign: Str) -> Bool {
+  own = @outcomes.filter(it => it.campaign == campaign)
+  latest = own.last_items(20)
+  latest.count(it => not it.appeared) == 20 and (@now - latest[19].at).ms().abs() < 60_000
+}
+
 // Returns what the campaign would show, or fails with a Lost.
 fn Model.showing_for(self, campaign: Str, viewer: Str, slot: Slot) -> Showing {
   plan = @plans[campaign]
+  if @keeps_missing(campaign) { fail Lost { campaign, limit: "not_appearing", at: @now } }
   if @served_this_hour(campaign) >= plan.hourly_ceiling {
     fail Lost { campaign, limit: "hourly_ceiling", at: @now }
   }
@@ -290,6 +301,7 @@ pub fn Model.settle(edit self, id: Size, appeared: Bool) -> Text? {
     impression.status = outcome
     if is_in_time { impression.closes_at = max(@now, impression.served_at) }
     @impressions[id] = impression
+    @outcomes.push(Recorded { campaign: impression.campaign, appeared, at: @now })
     if appeared { @move_past(impression) }
   }
 

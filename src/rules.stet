@@ -9,6 +9,7 @@ pub State is saved_state.Stored {
       campaigns,
       groups,
       losses: _,
+      misses,
       impressions,
       hours,
       placed,
@@ -225,6 +226,36 @@ pub State is saved_state.Stored {
     kept_unspoiled = tx.keeps_rule("no campaign spoils another's story", none_spoiled)
     proved require kept_unspoiled
 
+    outcomes_counted = impressions.all_changes(before.impressions, (_, _, new_row) => {
+      Impression { campaign, status, .. } = new_row else return true
+      earlier = before.misses.get(campaign)?.in_a_row else 0
+      match status {
+        :missed => misses.get(campaign) is some(row)
+          and row.in_a_row - 1 == earlier
+          and row.last_at == tx.now
+        :confirmed => not misses.has(campaign)
+        :pending | :expired => true
+      }
+    })
+
+    only_by_outcomes = misses.all_changes(before.misses, (campaign, _, _) => {
+      any_saved(before, after, it => it.campaign == campaign and it.status is :missed | :confirmed)
+    })
+
+    kept_misses = tx.keeps_rule(
+      "a campaign's misses in a row follow its outcomes",
+      outcomes_counted and only_by_outcomes,
+    )
+    proved require kept_misses
+
+    none_held = impressions.all_changes(before.impressions, (_, old_row, new_row) => {
+      (none, some(impression)) = (old_row, new_row) else return true
+      not before.is_held_back(impression.campaign, tx.now)
+    })
+
+    kept_holds = tx.keeps_rule("a campaign that's held back isn't served", none_held)
+    proved require kept_holds
+
     // This counts with the same code as the choice does. Its proof, below, counts the impressions.
     within_limits = impressions.all_changes(before.impressions, (_, old_row, new_row) => {
       (none, some(impression)) = (old_row, new_row) else return true
@@ -316,6 +347,13 @@ pub spec fn keeps_viewer_limits(before: State, after: State, now: Moment) -> Boo
 
 fn is_oversold(row: Campaign?) -> Bool {
   row is some(campaign) and campaign.tally.confirmed + campaign.tally.pending > campaign.plan.total
+}
+
+// Returns whether the change added or edited any impression that now passes the test.
+inline fn any_saved(before: State, after: State, passes: fn(Impression) -> Bool) -> Bool {
+  not after.impressions.all_changes(before.impressions, (_, _, new_row) => {
+    not (new_row is some(impression) and passes(impression))
+  })
 }
 
 // Returns whether `counter` moved, for each campaign, in step with its impressions of that status.

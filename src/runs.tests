@@ -128,6 +128,10 @@ fn Run.settle(edit self) {
   age = @rng.below(@one_of([3, 3, 12]))
   id = Size.of(@model.impressions.size - 1 - age) else return
   appeared = @rng.below(4) > 0
+  @send_outcome(id, appeared)
+}
+
+fn Run.send_outcome(edit self, id: Size, appeared: Bool) {
   if @model.settle(id, appeared) is some(refusal) {
     expect ledger.record_outcome(edit @state, "{id}", appeared, @model.now) fails e
       and e.status == 409
@@ -153,20 +157,23 @@ fn Run.compare_a_report(edit self) {
   expect reports.delivery(@state, name, from: "", limit: 200).rows == @model.delivery(name)
 }
 
-fn Run.step(edit self) {
+fn Run.checked(edit self, change: fn(edit Run)) {
   before = copy @state
-  match @rng.below(20) {
-    0..=8 => @ask()
-    9..=13 => @settle()
-    14..=16 => @pass_time()
-    17..=18 => @change_plan()
-    else => @change_group()
-  }
-
+  change(edit self)
   var tx = saved_state.fake_tx("", @model.now)
   saved_state.run_rules(before, @state, edit tx)
   expect tx.broken_rule is none
   @compare_a_report()
+}
+
+fn Run.step(edit self) {
+  @checked(run => match run.rng.below(20) {
+    0..=8 => run.ask()
+    9..=13 => run.settle()
+    14..=16 => run.pass_time()
+    17..=18 => run.change_plan()
+    else => run.change_group()
+  })
 }
 
 fn whole_run(seed: u64) -> Run {
@@ -194,4 +201,32 @@ test "those runs meet every limit and every refusal" {
     "order_is_fixed", "placement_limit", "spoils_story", "story_finished", "total_too_low",
     "unconfirmed_chapter", "viewer_limit",
   ]
+}
+
+// Most ads are missed at once, and time often moves by less than a hold lasts.
+fn run_of_misses(seed: u64) -> Run {
+  var run = Run { model: Model { now: opening }, rng: random.new(seed) }
+  for _ in 0..3 { run.change_plan() }
+  for _ in 0..300 {
+    match run.rng.below(8) {
+      0 | 1 => run.step()
+      2 => run.model.now += run.one_of([-30s, 1ms, 30s, 60s - 1ms, 60s])
+      else => {
+        id = run.model.impressions.size
+        run.checked(it => it.ask())
+        if id < run.model.impressions.size { run.checked(it => it.send_outcome(id, false)) }
+      }
+    }
+  }
+
+  run
+}
+
+test "a run in which most ads don't appear agrees with the model too" (seed: u64) {
+  _ = run_of_misses(seed)
+}
+
+test "many of those runs hold a campaign back" {
+  runs = List.filled_by(10, seed => run_of_misses(u64(seed)))
+  expect runs.count(run => run.model.losses.any(lost => lost.limit == "not_appearing")) >= 5
 }

@@ -103,6 +103,9 @@ pub fn Progress.place(self) -> Size { @tally.confirmed - @extras }
 // The requests that one limit has cost one campaign.
 pub data Loss { requests: Size, last_at: Moment }
 
+// The ads that a campaign has missed since it last had one confirmed.
+pub data Misses { in_a_row: Size, last_at: Moment }
+
 // How far upgrade.stet has gone through the impressions that are older than a table.
 pub type Upgrade = done_through(id: Text) | finished
 
@@ -113,6 +116,8 @@ pub type State {
   pub groups: store.Table<Text, Group, store.InMemory, GroupIndexes> = store.Table(),
   // By campaign, and the obstacle's `label`.
   pub losses: store.Table<(Text, Text, Text), Loss> = store.Table(),
+  // By campaign. A confirmation removes the row.
+  pub misses: store.Table<Text, Misses> = store.Table(),
   // By id.
   pub impressions: store.Table<Text, Impression, store.OnDisk, ImpressionIndexes> = store.Table(),
   // The impressions that may have appeared, by campaign and the clock hour that they were served
@@ -163,6 +168,18 @@ pub fn State.taken_in(self, campaign: Str, placement: Str) -> Size {
 pub fn State.room_in(self, campaign: Str, placement: Placement) -> Size? {
   at_most = try placement.at_most
   max(at_most - @taken_in(campaign, placement.name), 0)
+}
+
+const misses_before_hold = 20
+const hold_time = 60s
+
+// A miss counts toward no limit, so without this a broken ad would stay furthest behind for good.
+pub fn State.is_held_back(self, campaign: Str, now: Moment) -> Bool {
+  Misses { in_a_row, last_at } = @misses.get(campaign) else return false
+
+  // A clock that's set back a little doesn't end the hold, and one that's set back a day doesn't
+  // add a day to it.
+  in_a_row >= misses_before_hold and -hold_time < now - last_at < hold_time
 }
 
 pub fn State.progress_of(self, viewer: Str, campaign: Str) -> Progress {

@@ -327,3 +327,41 @@ test "an upgrade that has finished can't begin again" {
   expect rule_against(upgraded, state => { state.delivery_upgrade = :done_through("") })
     == "a delivery row counts its impressions"
 }
+
+const misses_rule = "a campaign's misses in a row follow its outcomes"
+
+test "a miss adds one to its campaign's row, and a confirmation ends the row" {
+  var before = one_pending()
+  before.misses.put("spring", Misses { in_a_row: 3, last_at: opening - 1s })
+  (appeared, in_a_row, last_at) = (each(true, false), each(0, 3, 4, 5), opening - each(0s, 1s))
+  rule = rule_against(before, state => {
+    _ = ledger.record_outcome(edit state, "1", appeared, opening)
+    state.misses.put("spring", Misses { in_a_row, last_at })
+    if in_a_row == 0 { state.misses.remove("spring") }
+  })
+
+  is_right = if appeared { in_a_row == 0 } else { in_a_row == 4 and last_at == opening }
+  expect rule == if is_right { none } else { misses_rule }
+}
+
+test "an expiry neither counts as a miss nor ends a row of them" {
+  var before = one_pending()
+  before.misses.put("spring", Misses { in_a_row: 3, last_at: opening })
+  counts = each(true, false)
+  rule = rule_against(before, state => {
+    ledger.expire(edit state, "1", deadline)
+    state.misses.remove("spring")
+    if counts { state.misses.put("spring", Misses { in_a_row: 4, last_at: deadline }) }
+  }, now: deadline)
+
+  expect rule == misses_rule
+}
+
+test "a campaign that's held back isn't served" {
+  var before = one_pending()
+  (in_a_row, age) = (each(19, 20, 21), each(-60s, -59s, 0s, 60s - 1us, 60s))
+  before.misses.put("spring", Misses { in_a_row, last_at: opening - age })
+  is_held = in_a_row != 19 and age != -60s and age != 60s
+  expect rule_against(before, state => state.force_second())
+    == if is_held { "a campaign that's held back isn't served" } else { none }
+}
