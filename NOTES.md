@@ -24,6 +24,7 @@
 8. No impression takes a campaign past a placement's `at_most`, even when it's catching up.
 9. A campaign's delivery rows add up to its confirmed and pending counts.
 10. A plan without `late_confirm_seconds` accepts no late confirmation.
+11. A campaign that's held back for its misses gets no request, and keeps none from another campaign.
 
 ## Other rules
 - A viewer's place in a story is kept for each campaign, so a rerun starts from the first chapter.
@@ -40,6 +41,9 @@
   story, or if the plan has been rewritten so that it wasn't served as what's now their next chapter.
 - A limit or a ceiling that's added or lowered counts what has already been served, and takes none of
   it back.
+- A hold for misses stops the whole campaign, whichever of its ads, placements or formats were missed.
+  An ad that was already pending can still be missed during the hold, and the minute then starts again.
+- If the clock is set back, a hold also applies in the 60 seconds before the latest miss, and no earlier.
 - A report blames one limit for each lost request: the first that applies, in the order that README.md
   lists them. Its counts cover the whole run, and a change of plan doesn't reset them.
 - An impression can still be confirmed after its run ends, in time or late, so a report can go from

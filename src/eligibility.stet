@@ -6,6 +6,7 @@ import ./state { Progress, State, hour_of }
 
 // What kept a campaign from a request that it wanted.
 pub type Obstacle =
+  | not_appearing
   | hourly_ceiling
   | placement_limit(Text)
   | unconfirmed_chapter
@@ -18,6 +19,7 @@ pub type Obstacle =
 // These are stored.
 pub fn Obstacle.label(self) -> (Text, Text) {
   match self {
+    :not_appearing => ("not_appearing", "")
     :hourly_ceiling => ("hourly_ceiling", "")
     :placement_limit(placement) => ("placement_limit", placement)
     :unconfirmed_chapter => ("unconfirmed_chapter", "")
@@ -64,6 +66,7 @@ pub fn Visit.offer_from(edit self, state: State, campaign: Str) -> Offer {
 
   plan = (state.campaigns.get(campaign) else panic("a contender exists")).plan
   if not @slot.suits(plan) { return :unsuited }
+  if state.is_held_back(campaign, @now) { return :blocked(:not_appearing) }
   if state.served_in_hour(campaign, @now) >= plan.hourly_ceiling {
     return :blocked(:hourly_ceiling)
   }

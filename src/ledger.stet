@@ -6,7 +6,7 @@ import ./exposure
 import ./sequence
 import ./slot { Slot }
 import ./state {
-  Campaign, Impression, Loss, State, Status, bills_in_step, hour_of, keeps_viewer_limits,
+  Campaign, Impression, Loss, Misses, State, Status, bills_in_step, hour_of, keeps_viewer_limits,
 }
 
 // Records a pending impression of the ad that was picked.
@@ -117,8 +117,17 @@ pub fn record_outcome(edit state: State, id: Str, appeared: Bool, now: Moment) -
       )
     }
 
+    state.misses.remove(impression.campaign)
+
     // It's only the news that's late: the ad can't have appeared after its deadline.
     return close(edit state, id, impression, :confirmed, impression.closes_at)
+  }
+
+  if appeared {
+    state.misses.remove(impression.campaign)
+  } else {
+    earlier = state.misses.get(impression.campaign)?.in_a_row else 0
+    state.misses.put(impression.campaign, Misses { in_a_row: earlier + 1, last_at: now })
   }
 
   // If the clock was set back, the ad still didn't appear before it was served.

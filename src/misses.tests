@@ -1,8 +1,10 @@
 // Campaigns whose ads keep failing to appear.
+import tasks
 import server/scenarios { kill, start, wait }
-import ./plan { Limit, Plan }
+import ./plan { Limit, Placement, Plan }
 import ./scene {
-  add_campaign, ask, blockers, midway_plan, opening, put_plan, settle, watch, with_server,
+  add_campaign, ask, ask_on, blockers, midway_plan, opening, put_plan, report_on, settle, watch,
+  with_server,
 }
 
 with scenarios
@@ -65,5 +67,52 @@ test "a hold lasts a minute from the latest miss, unless an ad is confirmed" {
     wait_until(75)
     expect ask("at-75").status() == 201
     expect blockers("broken") == "not_appearing 2"
+  })
+}
+
+test "an expiry or a refused outcome leaves a hold as it is, and a late confirmation ends it" {
+  with_server(() => {
+    add_campaign("broken", Plan {
+      ..midway_plan(["a"]),
+      confirm_within_seconds: 10,
+      late_confirm_seconds: 600,
+    })
+
+    wait_until(0)
+    (shown, forgotten) = (ask("ann"), ask("bo"))
+    expect settle(shown, true).status() == 200
+    for _ in 0..20 { miss("cy") }
+
+    wait_until(30)
+    expect report_on("broken").pending == 0 and settle(forgotten, false).status() == 409
+    expect settle(shown, true).status() == 200 and ask("cy").status() == 204
+    wait_until(61)
+    miss("cy")
+    expect ask("cy").status() == 204 and settle(forgotten, true).status() == 200
+    miss("cy")
+    expect ask("cy").status() == 201
+  })
+}
+
+test "a hold is blamed before any other limit, but not for a slot that doesn't suit" {
+  with_server(() => {
+    plan = Plan { ..midway_plan(["a"]), placements: [Placement { name: "sport" }] }
+    add_campaign("broken", plan)
+    expect ask_on("ann", "sport").status() == 201
+    for _ in 0..20 { expect settle(ask_on("bo", "sport"), false).status() == 200 }
+    expect put_plan("broken", Plan { ..plan, hourly_ceiling: 1 }).status() == 200
+    expect ask_on("ann", "sport").status() == 204 and ask_on("ann", "news").status() == 204
+    expect blockers("broken") == "not_appearing 1"
+  })
+}
+
+test "misses that are sent at the same time are each counted once" {
+  with_server(() => {
+    add_campaign("broken", midway_plan(["a"]))
+    for _ in 0..17 { miss("ann") }
+    served = [ask("bo"), ask("cy")]
+    _ = simulate(only: [], () => tasks.map_index(3, i => settle(served[i % 2], false)))
+    miss("ann")
+    expect ask("ann").status() == 204
   })
 }

@@ -351,7 +351,9 @@ test "an expiry neither counts as a miss nor ends a row of them" {
   rule = rule_against(before, state => {
     ledger.expire(edit state, "1", deadline)
     state.misses.remove("spring")
-    if counts { state.misses.put("spring", Misses { in_a_row: 4, last_at: deadline }) }
+    if counts {
+      state.misses.put("spring", Misses { in_a_row: 4, last_at: deadline })
+    }
   }, now: deadline)
 
   expect rule == misses_rule
