@@ -20,11 +20,15 @@ pub data Bookmark { lap: Size = 0, position: Size = 0 }
 // An outcome that was accepted, the first time that it was sent.
 pub data Recorded { campaign: Text, appeared: Bool, at: Moment }
 
+// A rotation's impression for a viewer who had no turn in its format, and its plan's ads then.
+pub data Debut { impression: Impression, ads: Ads }
+
 pub data Model {
   plans: Map<Text, Plan> = Map(),
   groups: Map<Text, Group> = Map(),
   impressions: List<Impression> = [],
   outcomes: List<Recorded> = [],
+  debuts: List<Debut> = [],
   losses: List<Lost> = [],
   bookmarks: Map<(Text, Text), Bookmark> = Map(),  // by viewer and campaign
   now: Moment,
@@ -174,11 +178,21 @@ fn Model.chapter_tries(self, campaign: Str, viewer: Str, slot: Slot) -> List<Sho
   tries
 }
 
-fn rotation_tries(plan: Plan, theirs: [Impression], slot: Slot) -> List<Showing> {
+fn Model.newcomer_start(self, campaign: Str, format: Name?) -> Size {
+  last = @debuts.last_where(it => it.impression.campaign == campaign and it.impression.format == format)
+    else return 0
+  (ads, position) = (@plans[campaign].ads, last.impression.position)
+  places = List.filled_by(ads.size, at => at).filter(at => ads[at] == last.impression.ad)
+  if not places.is_empty() { return 1 + if places.has(position) { position } else { places[0] } }
+  ads.find((last.ads + last.ads)[position + 1]) else position + 1
+}
+
+fn Model.rotation_tries(self, campaign: Str, theirs: [Impression], slot: Slot) -> List<Showing> {
+  plan = @plans[campaign]
   var tries = List<Showing>()
   for format in formats_to_try(plan, slot) {
     previous = theirs.last_where(it => it.format == format)
-    next = if previous is some(impression) { impression.position + 1 } else { 0 }
+    next = previous.map(it => it.position + 1) else @newcomer_start(campaign, format)
     for skipped in 0..plan.ads.size {
       tries.push(Showing { position: (next + skipped) % plan.ads.size, format })
     }
@@ -217,7 +231,7 @@ fn Model.showing_for(self, campaign: Str, viewer: Str, slot: Slot) -> Showing {
   tries = if is_story {
     @chapter_tries(campaign, viewer, slot)
   } else {
-    rotation_tries(plan, theirs, slot)
+    @rotation_tries(campaign, theirs, slot)
   }
 
   if @is_full(viewer, plan.viewer_limits, it => it.campaign == campaign) {
@@ -244,15 +258,16 @@ fn Model.queue(self) -> List<Text> {
   behind.sorted_by(rank => rank).map(((_, _, name)) => name)
 }
 
-fn is_passed_over(plan: Plan, slot: Slot) -> Bool {
-  has_no_fit = rotation_tries(plan, [], slot).is_empty()
+fn Model.is_passed_over(self, campaign: Str, slot: Slot) -> Bool {
+  plan = @plans[campaign]
+  has_no_fit = @rotation_tries(campaign, [], slot).is_empty()
   has_no_fit
     or (plan.placements is some(placements) and placements.all(it => slot.placement != it.name))
 }
 
 pub fn Model.ask(edit self, viewer: Str, slot: Slot) -> Impression? {
   for campaign in @queue() {
-    if is_passed_over(@plans[campaign], slot) { continue }
+    if @is_passed_over(campaign, slot) { continue }
     Showing { position, format } = @showing_for(campaign, viewer, slot) catch lost {
       @losses.push(lost)
       continue
@@ -273,6 +288,9 @@ pub fn Model.ask(edit self, viewer: Str, slot: Slot) -> Impression? {
       lap: if plan.order is :rotation { none } else { @bookmark(viewer, campaign).lap },
     }
 
+    has_turn =
+      @impressions.any(it => (it.campaign, it.viewer, it.format) == (campaign, viewer, format))
+    if plan.order is :rotation and not has_turn { @debuts.push(Debut { impression, ads: plan.ads }) }
     @impressions.push(impression)
     return impression
   }

@@ -7,7 +7,7 @@ import ./ledger
 import ./model { Model }
 import ./plan { Ads, Formats, Group, Limit, Limits, Name, Order, Placement, Placements, Plan }
 import ./reports
-import ./scene { opening }
+import ./scene { midway_plan, opening }
 import ./slot { Slot }
 import ./state { State }
 
@@ -28,7 +28,13 @@ const ad_lists: List<Ads> = [
   ["d", "a"],
 ]
 
-type Run { state: State = State {}, model: Model, rng: Rng, refusals: Set<Text> = Set() }
+type Run {
+  state: State = State {},
+  model: Model,
+  rng: Rng,
+  viewers: List<Text> = ["an", "ann", "bo"],
+  refusals: Set<Text> = Set(),
+}
 
 fn Run.one_of<T: Copy>(edit self, items: [T]) -> T { items[@rng.below(items.size)] }
 
@@ -112,7 +118,7 @@ fn Run.change_group(edit self) {
 }
 
 fn Run.ask(edit self) {
-  viewer = @one_of(["an", "ann", "bo"])
+  viewer = @one_of(@viewers)
   slot = @some_slot()
   id = "{@model.impressions.size}"
   chosen = choice.choose(@state, viewer, slot, @model.now)
@@ -229,4 +235,46 @@ test "a run in which most ads don't appear agrees with the model too" (seed: u64
 test "many of those runs hold a campaign back" {
   runs = List.filled_by(10, seed => run_of_misses(u64(seed)))
   expect runs.count(run => run.model.losses.any(lost => lost.limit == "not_appearing")) >= 5
+}
+
+// Forty viewers ask one campaign, which has room for them all. Its ads are often replaced.
+fn run_of_a_crowd(seed: u64, ads_change: Bool) -> Run {
+  viewers = List.filled_by(40, number => "{number}")
+  var run = Run { model: Model { now: opening }, rng: random.new(seed), viewers }
+  for round in 0..12 {
+    if round == 0 or ads_change {
+      ads = if run.rng.below(2) == 0 { run.one_of(ad_lists) } else { Ads(run.some_of(ad_names)) }
+      plan = Plan { ..midway_plan(ads), formats: run.some_formats(ads) }
+      expect run.model.save_plan("w", plan) is none
+      campaigns.save_plan(edit run.state, "w", plan, opening)
+    }
+
+    for _ in 0..10 {
+      run.checked(it => if it.rng.below(4) == 0 { it.settle() } else { it.ask() })
+    }
+  }
+
+  run
+}
+
+test "a crowd's turns agree with the model as a rotation's ads change" (seed: u64) {
+  _ = run_of_a_crowd(seed, ads_change: true)
+}
+
+test "in each format, a rotation's new viewers get every ad that fits, in turn" (seed: u64) {
+  run = run_of_a_crowd(seed, ads_change: false)
+  plan = run.model.plans["w"]
+  served = List.filled_by(run.model.impressions.size, id => {
+    run.state.impressions.get("{id}") else panic("it was served")
+  })
+
+  for format, alike in served.group_by(it => it.format) {
+    fitting = plan.ads.filter(ad => {
+      format is not some(name) or (plan.formats is some(by_ad) and by_ad[ad].has(name))
+    })
+
+    for number, theirs in alike.group_by(it => it.viewer).values() {
+      expect theirs[0].ad == fitting[number % fitting.size]
+    }
+  }
 }
