@@ -25,12 +25,18 @@
 9. A campaign's delivery rows add up to its confirmed and pending counts.
 10. A plan without `late_confirm_seconds` accepts no late confirmation.
 11. A campaign that's held back for its misses gets no request, and keeps none from another campaign.
+12. In each format, a rotation's new viewers get its ads in turn, skipping only those that they may not
+    see.
 
 ## Other rules
 - A viewer's place in a story is kept for each campaign, so a rerun starts from the first chapter.
 - To another campaign, an ad that a story repeats is the chapter where it first appears.
 - Only what's left of two runs can clash, so a campaign that has ended never holds back another's plan.
-- A rotation starts each viewer at its first ad in each format, and doesn't wait for confirmations.
+- A rotation doesn't wait for confirmations.
+- When a rotation's ads change, a viewer's own turn keeps its position in the list. The next new viewer
+  starts after the last new viewer's ad, wherever that is now. If it was dropped, they start at the ad
+  that followed it, and if that was dropped too, at the next position.
+- A viewer who was served a chapter has a turn, if that story is later replaced by a rotation.
 - A rotation's turn goes by the impression's format, whatever the placement. So a plan without formats
   keeps one turn for a viewer, whichever formats their slots ask for.
 - An impression counts toward a viewer's limit from when it's served until a whole period after it's

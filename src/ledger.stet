@@ -6,7 +6,8 @@ import ./exposure
 import ./sequence
 import ./slot { Slot }
 import ./state {
-  Campaign, Impression, Loss, Misses, State, Status, bills_in_step, hour_of, keeps_viewer_limits,
+  Campaign, FirstTurn, Impression, Loss, Misses, State, Status, bills_in_step, hour_of,
+  keeps_viewer_limits,
 }
 
 // Records a pending impression of the ad that was picked.
@@ -32,6 +33,12 @@ pub fn reserve(edit state: State, id: Str, pick: Pick, viewer: Str, now: Moment)
     placement: pick.slot.placement,
     format: pick.slot.format_for(campaign.plan, ad),
     lap: if campaign.plan.order.is_story { sequence.lap(campaign.plan, progress) } else { none },
+  }
+
+  if not impression.is_chapter and state.turn_of(viewer, pick.campaign, impression.format) is none {
+    next_ad = campaign.plan.ads[(pick.position + 1) % campaign.plan.ads.size]
+    first_turn = FirstTurn { position: pick.position, ad, next_ad }
+    state.first_turns.put((pick.campaign, impression.format else ""), first_turn)
   }
 
   progress.tally.pending += 1

@@ -179,11 +179,15 @@ fn Model.chapter_tries(self, campaign: Str, viewer: Str, slot: Slot) -> List<Sho
 }
 
 fn Model.newcomer_start(self, campaign: Str, format: Name?) -> Size {
-  last = @debuts.last_where(it => it.impression.campaign == campaign and it.impression.format == format)
-    else return 0
+  last = @debuts.last_where(
+    it => it.impression.campaign == campaign and it.impression.format == format
+  ) else return 0
   (ads, position) = (@plans[campaign].ads, last.impression.position)
   places = List.filled_by(ads.size, at => at).filter(at => ads[at] == last.impression.ad)
-  if not places.is_empty() { return 1 + if places.has(position) { position } else { places[0] } }
+  if not places.is_empty() {
+    return 1 + if places.has(position) { position } else { places[0] }
+  }
+
   ads.find((last.ads + last.ads)[position + 1]) else position + 1
 }
 
@@ -290,7 +294,10 @@ pub fn Model.ask(edit self, viewer: Str, slot: Slot) -> Impression? {
 
     has_turn =
       @impressions.any(it => (it.campaign, it.viewer, it.format) == (campaign, viewer, format))
-    if plan.order is :rotation and not has_turn { @debuts.push(Debut { impression, ads: plan.ads }) }
+    if plan.order is :rotation and not has_turn {
+      @debuts.push(Debut { impression, ads: plan.ads })
+    }
+
     @impressions.push(impression)
     return impression
   }

@@ -1,8 +1,10 @@
 // Where a rotation starts the viewers who have no turn yet.
+import tasks
 import server/scenarios { kill, start }
-import ./plan { Formats, Name, Placement, Plan }
+import ./plan { Ads, Formats, Name, Placement, Plan }
 import ./scene {
-  add_campaign, add_group, ask, midway_plan, planner, settle, watch, watch_on, with_server,
+  add_campaign, add_group, ask, midway_plan, planner, put_plan, settle, watch, watch_on,
+  with_server,
 }
 
 with scenarios
@@ -57,5 +59,41 @@ test "a new viewer skips an ad that a group holds back, and the next goes on fro
     expect watch_on("v", "news") == "twin on news"
     expect ["u", "v", "w"].map(viewer => watch_on(viewer, "sport"))
       == ["a on sport", "c on sport", "a on sport"]
+  })
+}
+
+test "after a change of plan, a new viewer gets the ad after the last new viewer's" {
+  (ads, expected) = each(
+    ("a b c", "c"),
+    ("z a b c", "c"),
+    ("c b a", "a"),
+    ("a b", "a"),
+    ("a c", "c"),
+    ("c z", "c"),
+    ("x y z", "z"),
+  )
+
+  with_server(() => {
+    add_campaign("spring", midway_plan(["a", "b", "c"]))
+    expect watch("ann", 1) == "a" and watch("bo", 1) == "b"
+    expect put_plan("spring", midway_plan(Ads(ads.words().map(ad => Name(ad))))).status() == 200
+    expect watch("cy", 1) == expected
+  })
+}
+
+test "a story's viewers don't decide where a rotation that replaces it starts" {
+  with_server(() => {
+    add_campaign("spring", Plan { ..midway_plan(["a", "b", "c"]), order: :story })
+    expect settle(ask("ann"), false).status() == 200
+    expect put_plan("spring", midway_plan(["a", "b", "c"])).status() == 200
+    expect watch("bo", 1) == "a"
+  })
+}
+
+test "new viewers who ask at the same time get different ads" {
+  with_server(() => {
+    add_campaign("spring", midway_plan(["a", "b", "c"]))
+    ads = simulate(only: [], () => tasks.map_index(3, i => ask("viewer-{i}").text_at("ad")))
+    expect ads.sorted() == ["a", "b", "c"]
   })
 }

@@ -10,6 +10,7 @@ pub State is saved_state.Stored {
       groups,
       losses: _,
       misses,
+      first_turns: _,
       impressions,
       hours,
       placed,

@@ -1,8 +1,8 @@
 // The order in which a viewer gets a campaign's ads.
 import ./exposure
-import ./plan { Plan }
+import ./plan { Name, Plan }
 import ./slot { Slot, can_show }
-import ./state { Impression, Progress, State }
+import ./state { FirstTurn, Impression, Progress, State }
 
 // Returns the position of the chapter that follows the viewer's confirmed ones, or none if they
 // have finished the story.
@@ -79,14 +79,24 @@ pub fn rotation(state: State, viewer: Str, campaign: Str, plan: Plan, slot: Slot
       }
 
       if not best.has(format) { continue }
-      next_turn = state.format_turns.get((viewer, campaign, format)) else 0
+      next_turn = whose_turn(state, viewer, campaign, plan, format)
       positions += turns(plan, next_turn).filter(position => best[position] == format)
     }
 
     return positions
   }
 
-  turns(plan, state.progress_of(viewer, campaign).next_turn)
+  turns(plan, whose_turn(state, viewer, campaign, plan, none))
+}
+
+// A viewer goes on from their own turn. One who has none follows the last viewer who had none.
+fn whose_turn(state: State, viewer: Str, campaign: Str, plan: Plan, format: Name?) -> Size {
+  if state.turn_of(viewer, campaign, format) is some(own) { return own }
+  FirstTurn { position, ad, next_ad } =
+    state.first_turns.get((campaign, format else "")) else return 0
+  if plan.ads.get(position) == ad { return position + 1 }
+  if plan.ads.find(ad) is some(moved) { return moved + 1 }
+  plan.ads.find(next_ad) else position + 1
 }
 
 // Returns the position of every ad, starting with the one whose turn it is.

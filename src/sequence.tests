@@ -11,12 +11,16 @@ with scenarios
 fn three_ads(order: Order) -> Plan { Plan { ..late_plan(), order, ads: ["a", "b", "c"] } }
 
 test "each viewer gets the ads in order, and a plain story only once" {
-  (order, expected) =
-    each((Order.story, "a b c - -"), (:looping_story, "a b c a b"), (:rotation, "a b c a b"))
+  (order, expected, second) = each(
+    (Order.story, "a b c - -", "a b"),
+    (:looping_story, "a b c a b", "a b"),
+    (:rotation, "a b c a b", "b c"),
+  )
+
   with_server(() => {
     add_campaign("spring", three_ads(order))
     expect watch("ann", 5) == expected
-    expect watch("bo", 2) == "a b"
+    expect watch("bo", 2) == second
   })
 }
 

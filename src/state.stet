@@ -100,6 +100,10 @@ pub data Progress {
 // Returns how many chapters of a story the viewer has come through, over all of its laps.
 pub fn Progress.place(self) -> Size { @tally.confirmed - @extras }
 
+// The ad that a rotation gave a viewer who had no turn yet. The names are kept as well as the
+// position, since the plan may change before the next such viewer comes.
+pub data FirstTurn { position: Size, ad: Text, next_ad: Text }
+
 // The requests that one limit has cost one campaign.
 pub data Loss { requests: Size, last_at: Moment }
 
@@ -118,6 +122,8 @@ pub type State {
   pub losses: store.Table<(Text, Text, Text), Loss> = store.Table(),
   // By campaign. A confirmation removes the row.
   pub misses: store.Table<Text, Misses> = store.Table(),
+  // The latest, by campaign and format. No format is "".
+  pub first_turns: store.Table<(Text, Text), FirstTurn> = store.Table(),
   // By id.
   pub impressions: store.Table<Text, Impression, store.OnDisk, ImpressionIndexes> = store.Table(),
   // The impressions that may have appeared, by campaign and the clock hour that they were served
@@ -184,6 +190,13 @@ pub fn State.is_held_back(self, campaign: Str, now: Moment) -> Bool {
 
 pub fn State.progress_of(self, viewer: Str, campaign: Str) -> Progress {
   @progress.get((viewer, campaign)) else Progress {}
+}
+
+// Returns the position after the viewer's last ad in this format, or none if they have had none.
+pub fn State.turn_of(self, viewer: Str, campaign: Str, format: Name?) -> Size? {
+  if format is some(name) { return @format_turns.get((viewer, campaign, name)) }
+  next_turn = @progress_of(viewer, campaign).next_turn
+  if next_turn == 0 { none } else { next_turn }
 }
 
 pub fn State.edit_delivery(edit self, impression: Impression, change: fn(edit Tally)) {

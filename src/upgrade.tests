@@ -7,7 +7,7 @@ import ./ledger
 import ./main
 import ./plan { Limit, Plan }
 import ./scene {
-  ad_server, add_campaign, add_group, late_plan, opening, planner, token_settings, watch,
+  ad_server, add_campaign, add_group, late_plan, opening, planner, put_plan, token_settings, watch,
 }
 import ./slot { Slot }
 import ./state { Campaign, CampaignIndexes, Impression, ImpressionIndexes, Progress }
@@ -152,5 +152,13 @@ test "impressions from before an upgrade are billed once, and can be settled" wi
     kill()
     start(["IS_FIRST_START=no"])
     expect rows() == `[{"ad":"a","confirmed":2,"pending":0}]`
+  })
+}
+
+test "a viewer goes on from the turn that an earlier release saved, and moves nobody else's"
+    with scenarios {
+  scenarios.run(main_after_older_release, settings: token_settings + ["IS_FIRST_START=yes"], () => {
+    expect put_plan("spring", Plan { ..late_plan(), ads: ["a", "b", "c"] }).status() == 200
+    expect watch("ann", 1) == "b" and watch("bo", 1) == "a"
   })
 }
