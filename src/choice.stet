@@ -28,6 +28,10 @@ pub fn choose(state: State, viewer: Str, slot: Slot, now: Moment) -> Choice {
     eligibility.viewer_has_room(state, pick.campaign, viewer, pick.position, now)
   }
 
+  claim if state.sightings_match() and result.pick is some(pick) {
+    eligibility.is_in_turn(state, pick.campaign, viewer, pick.position, slot, now)
+  }
+
   // If any campaign is eligible there's an ad, and it's from the one that outranks the others.
   claim if state.sightings_match() { is_winner(state, result.pick?.campaign, viewer, slot, now) }
 

@@ -64,6 +64,10 @@ pub fn Visit.offer_from(edit self, state: State, campaign: Str) -> Offer {
     (result is :ad(_)) == has_ad_for(state, campaign, @viewer, @slot, @now)
   }
 
+  claim if state.sightings_match() and result is :ad(position) {
+    is_in_turn(state, campaign, @viewer, position, @slot, @now)
+  }
+
   plan = (state.campaigns.get(campaign) else panic("a contender exists")).plan
   if not @slot.suits(plan) { return :unsuited }
   if state.is_held_back(campaign, @now) { return :blocked(:not_appearing) }
@@ -162,6 +166,27 @@ pub spec fn viewer_has_room(
   ad = plan.ads.get(position) else return false
   exposure.fits(state, viewer, :campaign, [campaign], plan.viewer_limits, now, more: 1)
     and exposure.fits_groups(state, viewer, ad, now, more: 1)
+}
+
+// A rotation only skips the ads that don't fit, or that a limit keeps from the viewer.
+pub spec fn is_in_turn(
+  state: State,
+  campaign: Str,
+  viewer: Str,
+  position: Int,
+  slot: Slot,
+  now: Moment,
+) -> Bool {
+  opaque
+
+  plan = state.campaigns.row(campaign)?.plan else return false
+  plan.order is not :rotation or every other in 0..plan.ads.size {
+    if fits_slot(state, campaign, other, slot)
+        and sequence.place_in_line(state, viewer, campaign, plan, slot, other)
+          < sequence.place_in_line(state, viewer, campaign, plan, slot, position) {
+      not viewer_has_room(state, campaign, viewer, other, now)
+    }
+  }
 }
 
 // Returns the name of a group of this ad's that has no room left for the viewer.

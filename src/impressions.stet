@@ -5,6 +5,7 @@ import server/jobs
 import server/saved_state { Tx }
 import server/verbs { Verbs }
 import ./choice
+import ./eligibility
 import ./ledger
 import ./plan { Formats, Name }
 import ./slot { Slot, is_best_format }
@@ -80,6 +81,18 @@ fn serve(edit state: State, edit tx: Tx, viewer: Str, slot: Slot) -> ImpressionV
       and any ad in campaign.plan.ads {
         ad == reply.ad and is_best_format(reply.format, slot, campaign.plan, ad)
       }
+  }
+
+  claim if (old state).sightings_match() and result is some(reply) {
+    state.impressions.row(reply.id) is some(saved)
+      and eligibility.is_in_turn(
+        old state,
+        reply.campaign,
+        viewer,
+        saved.position,
+        slot,
+        old tx.now,
+      )
   }
 
   // A story's reply numbers the chapter after the viewer's confirmed ones. A rotation's has none.

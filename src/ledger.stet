@@ -35,8 +35,8 @@ pub fn reserve(edit state: State, id: Str, pick: Pick, viewer: Str, now: Moment)
     lap: if campaign.plan.order.is_story { sequence.lap(campaign.plan, progress) } else { none },
   }
 
-  if not impression.is_chapter and state.turn_of(viewer, pick.campaign, impression.format) is none {
-    next_ad = campaign.plan.ads[(pick.position + 1) % campaign.plan.ads.size]
+  if state.is_first_turn(impression) {
+    next_ad = campaign.plan.ads.get(pick.position + 1) else campaign.plan.ads[0]
     first_turn = FirstTurn { position: pick.position, ad, next_ad }
     state.first_turns.put((pick.campaign, impression.format else ""), first_turn)
   }

@@ -26,6 +26,9 @@ pub type Limits = List<Limit> where it.size <= 5, "can't list more than 5 limits
 
 pub type Ads = List<Name> where 1 <= it.size <= 100, "must list 1 to 100 ads"
 
+// Where an ad is in such a list.
+pub type Position = Int where 0 <= it < 100
+
 pub type Weight = Int where 0 <= it <= 1_000_000_000
 
 // The relative traffic in each hour of a day from midnight UTC, or of a week from Monday's.

@@ -10,7 +10,7 @@ pub State is saved_state.Stored {
       groups,
       losses: _,
       misses,
-      first_turns: _,
+      first_turns,
       impressions,
       hours,
       placed,
@@ -256,6 +256,26 @@ pub State is saved_state.Stored {
 
     kept_holds = tx.keeps_rule("a campaign that's held back isn't served", none_held)
     proved require kept_holds
+
+    by_new_viewers = impressions.all_changes(before.impressions, (_, old_row, new_row) => {
+      (none, some(impression)) = (old_row, new_row) else return true
+      key = (impression.campaign, impression.format else "")
+      last = first_turns.get(key)
+      if not before.is_first_turn(impression) { return last == before.first_turns.get(key) }
+      last is some(turn) and turn.position == impression.position and turn.ad == impression.ad
+    })
+
+    only_by_serving = first_turns.all_changes(before.first_turns, ((campaign, format), _, _) => {
+      any_saved(before, after, it => {
+        it.status is :pending and it.campaign == campaign and (it.format else "") == format
+      })
+    })
+
+    kept_first_turns = tx.keeps_rule(
+      "only a rotation's new viewers decide where the next one starts",
+      by_new_viewers and only_by_serving,
+    )
+    proved require kept_first_turns
 
     // This counts with the same code as the choice does. Its proof, below, counts the impressions.
     within_limits = impressions.all_changes(before.impressions, (_, old_row, new_row) => {

@@ -5,7 +5,7 @@ import server/saved_state { Tx }
 import server/store
 import ./exposure
 import ./pace
-import ./plan { Group, Name, Placement, Plan }
+import ./plan { Group, Name, Placement, Plan, Position }
 import ./sequence
 
 // How many of some impressions are confirmed, and how many are pending.
@@ -102,7 +102,7 @@ pub fn Progress.place(self) -> Size { @tally.confirmed - @extras }
 
 // The ad that a rotation gave a viewer who had no turn yet. The names are kept as well as the
 // position, since the plan may change before the next such viewer comes.
-pub data FirstTurn { position: Size, ad: Text, next_ad: Text }
+pub data FirstTurn { position: Position, ad: Name, next_ad: Name }
 
 // The requests that one limit has cost one campaign.
 pub data Loss { requests: Size, last_at: Moment }
@@ -197,6 +197,11 @@ pub fn State.turn_of(self, viewer: Str, campaign: Str, format: Name?) -> Size? {
   if format is some(name) { return @format_turns.get((viewer, campaign, name)) }
   next_turn = @progress_of(viewer, campaign).next_turn
   if next_turn == 0 { none } else { next_turn }
+}
+
+pub fn State.is_first_turn(self, impression: Impression) -> Bool {
+  not impression.is_chapter
+    and @turn_of(impression.viewer, impression.campaign, impression.format) is none
 }
 
 pub fn State.edit_delivery(edit self, impression: Impression, change: fn(edit Tally)) {

@@ -367,3 +367,26 @@ test "a campaign that's held back isn't served" {
   expect rule_against(before, state => state.force_second())
     == if is_held { "a campaign that's held back isn't served" } else { none }
 }
+
+test "only a rotation's new viewers decide where the next one starts" {
+  before = one_pending(Plan { ..late_plan(), ads: ["a", "b"] })
+  (viewer, moves) = (each("ann", "bo"), each(true, false))
+  rule = rule_against(before, state => {
+    _ = ledger.reserve(edit state, "2", Pick { campaign: "spring", position: 1 }, viewer, opening)
+    state.first_turns.put(
+      ("spring", ""),
+      if moves {
+        FirstTurn { position: 1, ad: "b", next_ad: "a" }
+      } else {
+        FirstTurn { position: 0, ad: "a", next_ad: "b" }
+      },
+    )
+  })
+
+  expect rule
+    == if moves == (viewer == "bo") {
+      none
+    } else {
+      "only a rotation's new viewers decide where the next one starts"
+    }
+}
