@@ -1,5 +1,7 @@
+import json
+import random { Rng }
 import server/scenarios { kill, start }
-import ./scene { add_campaign, ask, midway_plan, planner, settle, watch, with_server }
+import ./scene { add_campaign, ask, ask_on, midway_plan, planner, settle, watch, with_server }
 
 with scenarios
 
@@ -52,5 +54,56 @@ test "a `next` still works when the row before it has gone" {
     next = first_next(delivery)
     expect settle(pending, false).text_at("ad") == "a"
     expect ads_on("from={next}") == "c d"
+  })
+}
+
+// Returns all of a list's items, as JSON, and every `next` that led to them.
+fn read_in_pages(path: Str, field: Str, limit: Int) -> (List<Text>, List<Text>) {
+  var items = List<Text>(), nexts = List<Text>()
+  loop {
+    page = planner().get("{path}?limit={limit}&from={nexts.last() else ""}")
+    for at in 0..page.int_at("{field}.size") { items.push(page.json_at("{field}.{at}")) }
+    next = json.parse(page.body).at("next").opt_text() else return (items, nexts)
+    expect not nexts.has(next)
+    nexts.push(next)
+  }
+}
+
+fn damaged(edit rng: Rng, next: Str) -> Text {
+  at = rng.below(next.size)
+  stray = Char(u8(rng.below(128)))
+  match rng.below(7) {
+    0 => next[..=at]
+    1 => next[at..]
+    2 => "{next[..at]}{stray}{next[at + 1..]}"
+    3 => "{next[..at]}{stray}{next[at..]}"
+    4 => "{next[..at]}{next[at + 1..]}"
+    5 => "{next}{stray}"
+    else => next.lower_ascii()
+  }
+}
+
+test "pages have each item once, and a list only takes a `from` that it gave" (seed: u64) {
+  var rng = random.new(seed)
+  with_server(() => {
+    names = ["a", "a-", "reports"]
+    for name in names { add_campaign(name, midway_plan(["a", "a-"])) }
+    for _ in 0..12 {
+      expect ask_on("ann", ["", "a", "b"][rng.below(3)]).status() == 201
+    }
+
+    var lists: List<(Text, Text)> = [("/reports", "reports")]
+    for name in names { lists.push(("/reports/{name}/delivery", "rows")) }
+    for (path, field) in lists {
+      (items, nexts) = read_in_pages(path, field, limit: 1 + rng.below(3))
+      expect items == read_in_pages(path, field, limit: 200).0
+      for next in nexts {
+        for (other, _) in lists { expect is_refused(other, next) == (other != path) }
+        for _ in 0..4 {
+          from = damaged(edit rng, next)
+          expect from == next or is_refused(path, from.percent_encode())
+        }
+      }
+    }
   })
 }
