@@ -27,6 +27,7 @@
 11. A campaign that's held back for its misses gets no request, and keeps none from another campaign.
 12. In each format, a rotation's new viewers get its ads in turn, skipping only those that they may not
     see.
+13. Paging never silently starts again from the top.
 
 ## Other rules
 - A viewer's place in a story is kept for each campaign, so a rerun starts from the first chapter.
@@ -52,6 +53,7 @@
 - If the clock is set back, a hold also applies in the 60 seconds before the latest miss, and no earlier.
 - A report blames one limit for each lost request: the first that applies, in the order that README.md
   lists them. Its counts cover the whole run, and a change of plan doesn't reset them.
+- A `next` never expires, and may be used with any `limit`. A `from` that's sent twice gets `bad_from`.
 - An impression can still be confirmed after its run ends, in time or late, so a report can go from
   `ended_short` to `finished`.
 - A new total, run or pattern applies to the whole run, so it changes what's already due.

@@ -5,6 +5,7 @@ import server/http { Request, Staff }
 import server/verbs { Verbs }
 import ./forecast
 import ./pace
+import ./paging
 import ./plan { Name }
 import ./state { Campaign, State, database }
 
@@ -42,14 +43,20 @@ fn show(_: Staff<Text>, request: Request, name: Name) -> Report {
 }
 
 type PageSize = Int where 1 <= it <= 200
-data Wanted is http.Query { from: Text = "", limit: PageSize = 50 }
+data Wanted is http.Query { limit: PageSize = 50 }
+data Start is http.Query { from: Text = "" }
 data Reports is Json { reports: List<Report>, next: Text? }
 
-fn list(_: Staff<Text>, request: Request, wanted: Wanted) -> Reports {
-  now = Clock.now()
+// A `from` may be so damaged that it isn't even text.
+fn read_from(start: http.Later<Start>) -> Text {
+  start.read().from catch _ { fail paging.bad_from() }
+}
+
+fn list(_: Staff<Text>, request: Request, wanted: Wanted, start: http.Later<Start>) -> Reports {
+  (from, now) = (read_from(start), Clock.now())
   database.read(request, state => {
-    page = state.campaigns.all().page(wanted.from, wanted.limit, (name, campaign) => {
-      some(report(state, name, campaign, now))
+    page = paging.page(state.campaigns.all(), "reports", from, wanted.limit, (name, campaign) => {
+      report(state, name, campaign, now)
     })
 
     Reports { reports: page.items, next: page.next }
@@ -108,24 +115,37 @@ fn obstacles(state: State, campaign: Str) -> List<ObstacleView> {
 pub data DeliveryRow { placement: Text?, ad: Text, format: Text?, confirmed: Size, pending: Size }
 pub data Delivery is Json { rows: List<DeliveryRow>, next: Text? }
 
-fn show_delivery(_: Staff<Text>, request: Request, name: Name, wanted: Wanted) -> Delivery {
+fn show_delivery(
+  _: Staff<Text>,
+  request: Request,
+  name: Name,
+  wanted: Wanted,
+  start: http.Later<Start>,
+) -> Delivery {
+  from = read_from(start)
   database.read(request, state => {
     if not state.campaigns.has(name) { fail error.not_found() }
-    delivery(state, name, wanted.from, wanted.limit)
+    delivery(state, name, from, wanted.limit)
   })
 }
 
 pub fn delivery(state: State, campaign: Str, from: Str, limit: PageSize) -> Delivery {
   rows = state.deliveries.all().under(campaign)
-  page = rows.page(from, limit, ((_, placement, ad, format), tally) => {
-    some(DeliveryRow {
-      placement: if placement.is_empty() { none } else { placement },
-      ad,
-      format: if format.is_empty() { none } else { format },
-      confirmed: tally.confirmed,
-      pending: tally.pending,
-    })
-  })
+  page = paging.page(
+    rows,
+    "{campaign}/delivery",
+    from,
+    limit,
+    ((_, placement, ad, format), tally) => {
+      DeliveryRow {
+        placement: if placement.is_empty() { none } else { placement },
+        ad,
+        format: if format.is_empty() { none } else { format },
+        confirmed: tally.confirmed,
+        pending: tally.pending,
+      }
+    },
+  )
 
   Delivery { rows: page.items, next: page.next }
 }
