@@ -1,6 +1,7 @@
+import json
 import tasks
-import server/scenarios { move_clock }
-import ./plan { Plan }
+import server/scenarios { Reply, move_clock }
+import ./plan { DistinctAds, Limit, Plan }
 import ./scene { add_campaign, add_group, ask, late_plan, planner, watch, with_server }
 
 with scenarios
@@ -61,5 +62,26 @@ test "a new group counts what was seen before it, until it's removed" {
 test "a group can't list an ad twice, which would count it twice" {
   with_server(() => {
     expect planner().put("/groups/twins", `{"ads":["a","a"],"viewer_limits":[]}`).status() == 400
+  })
+}
+
+fn put_group(name: Str, ads: DistinctAds) -> Reply {
+  group = Group { ads, viewer_limits: [Limit { impressions: 2, per_seconds: 60 }] }
+  planner().put("/groups/{name}", json.encode(group))
+}
+
+test "an ad can't be added to more than 100 groups" {
+  with_server(() => {
+    for number in 1..=100 { add_group("g{number}", ["x"], per_hour: 1) }
+    refusal = put_group("g101", ["y", "x"])
+    expect refusal.status() == 409 and refusal.text_at("error") == "too_many_groups"
+    expect planner().get("/groups/g101").status() == 404
+
+    expect put_group("g101", ["y"]).status() == 201
+    expect put_group("g101", ["y", "x"]).status() == 409
+    expect planner().get("/groups/g101").json_at("ads") == `["y"]`
+    expect put_group("g1", ["x"]).status() == 200
+    expect planner().delete("/groups/g2").status() == 204
+    expect put_group("g101", ["y", "x"]).status() == 200
   })
 }
