@@ -277,6 +277,17 @@ pub State is saved_state.Stored {
     )
     proved require kept_first_turns
 
+    // An earlier release may have saved more, so only an ad that a group gains is limited.
+    few_groups = groups.all_changes(before.groups, (_, old_row, new_row) => {
+      group = new_row else return true
+      group.ads.all(ad => {
+        (old_row is some(was) and was.ads.has(ad)) or groups.count_by(it => it.ad, ad) <= 100
+      })
+    })
+
+    kept_few_groups = tx.keeps_rule("no ad is added to more than 100 groups", few_groups)
+    proved require kept_few_groups
+
     // This counts with the same code as the choice does. Its proof, below, counts the impressions.
     within_limits = impressions.all_changes(before.impressions, (_, old_row, new_row) => {
       (none, some(impression)) = (old_row, new_row) else return true

@@ -390,3 +390,21 @@ test "only a rotation's new viewers decide where the next one starts" {
       "only a rotation's new viewers decide where the next one starts"
     }
 }
+
+test "no ad is added to more than 100 groups" {
+  var before = State {}
+  others = each(99, 100, 150)
+  for number in 0..others {
+    before.groups.put("{number}", Group { ads: ["x"], viewer_limits: [] })
+  }
+
+  before.groups.put("without", Group { ads: ["y"], viewer_limits: [] })
+
+  name = each("0", "without", "new")
+  rule = rule_against(before, state => {
+    state.groups.put(name, Group { ads: ["y", "x"], viewer_limits: [] })
+  })
+
+  expect rule
+    == if name == "0" or others == 99 { none } else { "no ad is added to more than 100 groups" }
+}
