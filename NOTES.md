@@ -28,6 +28,7 @@
 12. In each format, a rotation's new viewers get its ads in turn, skipping only those that they may not
     see.
 13. Paging never silently starts again from the top.
+14. No group gains an ad that's already in 100 or more other groups.
 
 ## Other rules
 - A viewer's place in a story is kept for each campaign, so a rerun starts from the first chapter.

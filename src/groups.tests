@@ -1,8 +1,12 @@
 import json
 import tasks
 import server/scenarios { Reply, move_clock }
+import ./choice { Pick }
+import ./ledger
 import ./plan { DistinctAds, Limit, Plan }
-import ./scene { add_campaign, add_group, ask, late_plan, planner, watch, with_server }
+import ./scene { add_campaign, add_group, ask, late_plan, opening, planner, watch, with_server }
+import ./slot { Slot }
+import ./state { Campaign }
 
 with scenarios
 
@@ -84,4 +88,29 @@ test "an ad can't be added to more than 100 groups" {
     expect planner().delete("/groups/g2").status() == 204
     expect put_group("g101", ["y", "x"]).status() == 200
   })
+}
+
+test "of two groups that race for an ad's last place, one is saved" {
+  set_time_limit(120s)
+  with_server(() => {
+    for number in 1..=99 { add_group("g{number}", ["x"], per_hour: 1) }
+    statuses = simulate(only: [], () => tasks.map_index(2, i => put_group("h{i}", ["x"]).status()))
+    expect statuses.sorted() == [201, 409]
+  })
+}
+
+test "groups that an earlier release saved past the limit still apply, and can be saved again" {
+  var state = State {}
+  state.campaigns.insert("spring", Campaign { plan: late_plan() })
+  for number in 0..150 {
+    state.groups.put("g{number}", Group { ads: ["a"], viewer_limits: [] })
+  }
+
+  strict = Group { ads: ["a", "b"], viewer_limits: [Limit { impressions: 1, per_seconds: 60 }] }
+  expect save_group(edit state, "new", strict) fails e and e.client_code() == "too_many_groups"
+  save_group(edit state, "g99", strict)
+
+  _ = ledger.reserve(edit state, "1", Pick { campaign: "spring", position: 0 }, "ann", opening)
+  expect choice.choose(state, "ann", Slot {}, opening).passed_over
+    == [("spring", :group_limit("g99"))]
 }
