@@ -12,6 +12,7 @@ import time
 
 PLANNER = "planner-token-for-the-script"
 AD_SERVER = "ad-server-token-for-the-script"
+TOKENS = {"PLANNER_TOKENS": f"pat:{PLANNER}", "AD_SERVER_TOKENS": f"edge:{AD_SERVER}"}
 
 PLACEMENTS = [f"{n:064}" for n in range(100)]
 FORMATS = PLACEMENTS[:10]
@@ -31,9 +32,8 @@ def call(token, method, path, body=None, expect=(200,)):
 @contextlib.contextmanager
 def server():
     """Starts the server, and kills it afterward with no chance to save anything."""
-    tokens = {"PLANNER_TOKENS": f"pat:{PLANNER}", "AD_SERVER_TOKENS": f"edge:{AD_SERVER}"}
     with open("server.log", "a") as log:
-        process = subprocess.Popen([os.environ["PROGRAM"]], env=os.environ | tokens, stderr=log)
+        process = subprocess.Popen([os.environ["PROGRAM"]], env=os.environ | TOKENS, stderr=log)
     try:
         deadline = time.monotonic() + 60
         while True:
@@ -43,7 +43,7 @@ def server():
             except ConnectionError:
                 assert process.poll() is None and time.monotonic() < deadline, "it didn't start"
                 time.sleep(0.05)
-        yield
+        yield process
     finally:
         process.kill()
         process.wait()
