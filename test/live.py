@@ -113,6 +113,18 @@ def use_the_largest_inputs(slot, campaigns=200):
         assert len(call(PLANNER, "GET", "/reports?limit=200")["reports"]) == 200
 
 
+def fill_the_groups():
+    """Each of a rotation's 100 ads is in the most groups that it can be, and they're the largest."""
+    ads = largest_lists(0)["ads"]
+    add_campaign("grouped", ads=ads)
+    limits = [{"impressions": 1000, "per_seconds": 315_360_000 - n} for n in range(5)]
+    for number in range(101):
+        call(PLANNER, "PUT", f"/groups/{number:064}", {"ads": ads, "viewer_limits": limits},
+             expect=(201 if number < 100 else 409,))
+    with timed("ten new viewers, with 100 groups to check"):
+        assert [watch(f"viewer-{n}")["ad"] for n in range(10)] == ads[:10]
+
+
 def page_through_delivery():
     add_campaign("everywhere", ads=["jingle"], formats={"jingle": FORMATS})
     placements = [f"x{n:063}" for n in range(201)]
@@ -163,6 +175,9 @@ if __name__ == "__main__":
     os.environ["DATA"] = "data-with-slots"
     with server():
         use_the_largest_inputs(LARGEST_SLOT)
+    os.environ["DATA"] = "data-with-groups"
+    with server():
+        fill_the_groups()
     os.environ["DATA"] = "data-to-bill"
     with server():
         page_through_delivery()
