@@ -1,12 +1,9 @@
 # Notes
 
 ## Open questions
-- Should a late confirmation be billed if the total or its placement's `at_most` has filled up since
-  the impression expired? The ticket says 200, but rules 1 and 8 outrank it, so it gets 409 `expired`.
-  It's accepted if it's sent again in time, once there's room.
-- Should the pace refuse a late confirmation too? It doesn't: rule 6 is taken to be about serving, and
-  a busy campaign resells what expires at once, so nearly all would be refused. A campaign can then
-  have more than is due, and isn't served again until it's behind.
+- Should the groups that one request checks be limited too? They aren't, beyond 100 for each ad. So a
+  rotation of 100 ads can have 10,000, and a viewer who's kept from all of its ads can get 422 in place
+  of another campaign's ad.
 
 ## Rules that must always hold
 1. A campaign's confirmed and pending impressions together never exceed what was purchased.
@@ -75,6 +72,8 @@
   `late_confirm_seconds` allows it, a later confirmation is refused, since the impression may have been
   resold. That's so even if this service was down or its disk was full, so more ads can really appear
   than were purchased.
+- A late confirmation is refused if the total or its placement's `at_most` is full. The pace never
+  refuses one, so a campaign can have more than is due, and isn't served again until it's behind.
 - The ceiling's hour is a clock hour in UTC. An impression counts in the hour that it was handed out,
   even if it appears just after that hour ends.
 - The traffic pattern follows UTC, with no daylight saving.
