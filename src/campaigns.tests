@@ -1,17 +1,16 @@
 import json
 import server/scenarios { kill, start }
 import ./plan { Ads, Formats, Placement }
-import ./scene {
-  add_campaign, count_served, late_plan, opening, planner, put_fields, put_plan, with_server,
-}
+import ./samples { catch_up_plan, opening }
+import ./scene { add_campaign, count_served, planner, put_fields, put_plan, with_server }
 
 with scenarios
 
 test "a plan can be replaced, and survives a crash" {
   with_server(() => {
     expect planner().get("/campaigns/spring").status() == 404
-    add_campaign("spring", late_plan())
-    larger = Plan { ..late_plan(), total: 2000 }
+    add_campaign("spring", catch_up_plan())
+    larger = Plan { ..catch_up_plan(), total: 2000 }
     expect put_plan("spring", larger).status() == 200
 
     kill()
@@ -22,7 +21,7 @@ test "a plan can be replaced, and survives a crash" {
 
 // Sends a good plan with one piece of its JSON replaced, and returns the status.
 fn put_altered(good: Str, bad: Str) -> Int {
-  planner().put("/campaigns/spring", json.encode(late_plan()).replace(good, bad)).status()
+  planner().put("/campaigns/spring", json.encode(catch_up_plan()).replace(good, bad)).status()
 }
 
 test "a plan that makes no sense is refused" {
@@ -31,10 +30,10 @@ test "a plan that makes no sense is refused" {
     expect put_altered(`["a"]`, `[]`) == 400
     expect put_altered(`"pattern":[1,`, `"pattern":[`) == 400
     expect put_altered(`"pattern":[1,`, `"pattern":[-1,`) == 400
-    silent = Plan { ..late_plan(), pattern: List.filled(24, 0) }
+    silent = Plan { ..catch_up_plan(), pattern: List.filled(24, 0) }
     expect put_plan("spring", silent).text_at("error") == "empty_run"
     for ends in [opening, opening - 1h] {
-      empty = Plan { ..late_plan(), starts: opening, ends }
+      empty = Plan { ..catch_up_plan(), starts: opening, ends }
       expect put_plan("spring", empty).text_at("error") == "empty_run"
     }
 
@@ -44,12 +43,13 @@ test "a plan that makes no sense is refused" {
 
 test "a total can be raised, but not cut below what's taken" {
   with_server(() => {
-    add_campaign("spring", late_plan())
+    add_campaign("spring", catch_up_plan())
     expect count_served(3) == 3
-    expect put_plan("spring", Plan { ..late_plan(), total: 2 }).text_at("error") == "total_too_low"
-    expect put_plan("spring", Plan { ..late_plan(), total: 3 }).status() == 200
+    expect put_plan("spring", Plan { ..catch_up_plan(), total: 2 }).text_at("error")
+      == "total_too_low"
+    expect put_plan("spring", Plan { ..catch_up_plan(), total: 3 }).status() == 200
     expect count_served(3) == 0
-    expect put_plan("spring", Plan { ..late_plan(), total: 4 }).status() == 200
+    expect put_plan("spring", Plan { ..catch_up_plan(), total: 4 }).status() == 200
     expect count_served(3) == 1
   })
 }
@@ -84,7 +84,7 @@ test "the largest plan is accepted" {
   ads: Ads = List.filled_by(100, number => number.zero_pad(64))
   formats: Formats = ads[..10]
   largest = Plan {
-    ..late_plan(),
+    ..catch_up_plan(),
     pattern: List.filled(168, 1_000_000_000),
     ads,
     placements: ads.map(name => Placement { name, at_most: 1_000_000_000_000 }),

@@ -1,7 +1,8 @@
 import tasks
 import server/scenarios { move_clock, wait }
 import ./plan { Limits, Plan }
-import ./scene { add_campaign, ask, late_plan, put_plan, settle, watch, with_server }
+import ./samples { catch_up_plan }
+import ./scene { add_campaign, ask, put_plan, settle, watch, with_server }
 
 with scenarios
 
@@ -9,7 +10,7 @@ const once_an_hour = Limit { impressions: 1, per_seconds: 3600 }
 const twice_an_hour = Limit { impressions: 2, per_seconds: 3600 }
 const thrice_a_day = Limit { impressions: 3, per_seconds: 86_400 }
 
-fn limited(viewer_limits: Limits) -> Plan { Plan { ..late_plan(), viewer_limits } }
+fn limited(viewer_limits: Limits) -> Plan { Plan { ..catch_up_plan(), viewer_limits } }
 
 test "a campaign that's catching up keeps to each of a viewer's limits" {
   with_server(() => {
@@ -42,7 +43,7 @@ test "a pending or expired impression counts, and a missed one doesn't" {
 
 test "a new limit counts what was seen before it, even if the clock is set back" {
   with_server(() => {
-    add_campaign("spring", late_plan())
+    add_campaign("spring", catch_up_plan())
     expect watch("ann", 3) == "a a a"
     expect put_plan("spring", limited([twice_an_hour])).status() == 200
     expect watch("ann", 1) == "-"

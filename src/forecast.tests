@@ -1,8 +1,8 @@
 import random { Rng }
-import ./scene { late_plan, opening }
+import ./samples { catch_up_plan, opening }
 
 test "a ceiling that's too low for the hours that are left" {
-  plan = Plan { ..late_plan(), hourly_ceiling: 50 }
+  plan = Plan { ..catch_up_plan(), hourly_ceiling: 50 }
   expect unreachable(plan, 100, 20, opening) == 1000 - 100 - 30 - 9 * 50
   expect unreachable(plan, 600, 0, opening) == 0
   expect unreachable(plan, 600, 0, plan.ends) == 400
@@ -11,7 +11,7 @@ test "a ceiling that's too low for the hours that are left" {
 test "a peak at the end that's over the ceiling" {
   midnight = opening - 9h
   plan = Plan {
-    ..late_plan(),
+    ..catch_up_plan(),
     total: 1200,
     starts: midnight,
     ends: midnight + 2h,
@@ -26,7 +26,7 @@ test "a peak at the end that's over the ceiling" {
 test "a campaign that's far ahead can't use the hours that it has to sit out" {
   // Half was delivered before the run was moved, so only its last 1,501 hours can serve.
   moved = Plan {
-    ..late_plan(),
+    ..catch_up_plan(),
     total: 4000,
     starts: opening,
     ends: opening + 3000h,
@@ -38,7 +38,7 @@ test "a campaign that's far ahead can't use the hours that it has to sit out" {
 
 test "the longest run is forecast at once" {
   ends = Moment.from_seconds(576_460_752_303)
-  plan = Plan { ..late_plan(), total: 1_000_000_000_000, ends, hourly_ceiling: 1 }
+  plan = Plan { ..catch_up_plan(), total: 1_000_000_000_000, ends, hourly_ceiling: 1 }
   expect unreachable(plan, 0, 0, opening) == plan.total - (ends - opening).seconds().ceil_div(3600)
 }
 
@@ -72,7 +72,7 @@ test "the forecast agrees with serving all that's allowed, hour by hour" (
 ) {
   starts = opening + 1m * (start % 200)
   plan = Plan {
-    ..late_plan(),
+    ..catch_up_plan(),
     total: 5000,
     starts,
     ends: starts + 1m * length,
@@ -91,7 +91,7 @@ fn some_long_plan(edit rng: Rng) -> Plan {
   starts = opening + 1m * rng.below(10_000)
   hourly_ceiling = 1 + rng.below(20)
   Plan {
-    ..late_plan(),
+    ..catch_up_plan(),
     total: 1 + rng.below(2 * hourly_ceiling * minutes.ceil_div(60)),
     starts,
     ends: starts + 1m * minutes,

@@ -1,19 +1,18 @@
 import json
 import tasks
 import server/scenarios { Reply, move_clock }
-import ./choice { Pick }
-import ./ledger
+import ./choice
 import ./plan { DistinctAds, Limit, Plan }
-import ./scene { add_campaign, add_group, ask, late_plan, opening, planner, watch, with_server }
+import ./samples { catch_up_plan, one_pending, opening }
+import ./scene { add_campaign, add_group, ask, planner, watch, with_server }
 import ./slot { Slot }
-import ./state { Campaign }
 
 with scenarios
 
 test "near-identical ads share a limit across campaigns" {
   with_server(() => {
-    add_campaign("north", Plan { ..late_plan(), ads: ["red"] })
-    add_campaign("south", Plan { ..late_plan(), ads: ["blue"] })
+    add_campaign("north", Plan { ..catch_up_plan(), ads: ["red"] })
+    add_campaign("south", Plan { ..catch_up_plan(), ads: ["blue"] })
     add_group("cars", ["red", "blue"], per_hour: 3)
     expect watch("ann", 2) == "red blue"
     expect ask("ann").status() == 201
@@ -23,8 +22,8 @@ test "near-identical ads share a limit across campaigns" {
 
 test "requests at the same time don't break a limit that two campaigns share" {
   with_server(() => {
-    add_campaign("north", Plan { ..late_plan(), ads: ["red"] })
-    add_campaign("south", Plan { ..late_plan(), ads: ["red", "blue"] })
+    add_campaign("north", Plan { ..catch_up_plan(), ads: ["red"] })
+    add_campaign("south", Plan { ..catch_up_plan(), ads: ["red", "blue"] })
     add_group("cars", ["red", "blue"], per_hour: 2)
     statuses = simulate(only: [], () => tasks.map_index(3, _ => ask("ann").status()))
     expect statuses.sorted() == [201, 201, 204]
@@ -33,7 +32,7 @@ test "requests at the same time don't break a limit that two campaigns share" {
 
 test "a rotation skips the ads of a full group, and an ad answers to every group that it's in" {
   with_server(() => {
-    add_campaign("spring", Plan { ..late_plan(), ads: ["a", "b", "c"] })
+    add_campaign("spring", Plan { ..catch_up_plan(), ads: ["a", "b", "c"] })
     add_group("all", ["a", "b", "c"], per_hour: 5)
     add_group("jingle", ["a"], per_hour: 1)
     expect watch("ann", 6) == "a b c b c -"
@@ -42,7 +41,7 @@ test "a rotation skips the ads of a full group, and an ad answers to every group
 
 test "a story waits for a chapter whose group is full, and doesn't skip it" {
   with_server(() => {
-    add_campaign("spring", Plan { ..late_plan(), order: :story, ads: ["a", "b", "c"] })
+    add_campaign("spring", Plan { ..catch_up_plan(), order: :story, ads: ["a", "b", "c"] })
     add_group("beach", ["a", "b"], per_hour: 1)
     expect watch("ann", 2) == "a -"
     move_clock(1h)
@@ -52,7 +51,7 @@ test "a story waits for a chapter whose group is full, and doesn't skip it" {
 
 test "a new group counts what was seen before it, until it's removed" {
   with_server(() => {
-    add_campaign("spring", Plan { ..late_plan(), ads: ["a", "b"] })
+    add_campaign("spring", Plan { ..catch_up_plan(), ads: ["a", "b"] })
     expect watch("ann", 1) == "a"
     add_group("twins", ["a", "b"], per_hour: 1)
     expect planner().get("/groups/twins").json_at("ads") == `["a","b"]`
@@ -100,8 +99,7 @@ test "of two groups that race for an ad's last place, one is saved" {
 }
 
 test "groups that an earlier release saved past the limit still apply, and can be saved again" {
-  var state = State {}
-  state.campaigns.insert("spring", Campaign { plan: late_plan() })
+  var state = one_pending()
   for number in 0..150 {
     state.groups.put("g{number}", Group { ads: ["a"], viewer_limits: [] })
   }
@@ -110,7 +108,6 @@ test "groups that an earlier release saved past the limit still apply, and can b
   expect save_group(edit state, "new", strict) fails e and e.client_code() == "too_many_groups"
   save_group(edit state, "g99", strict)
 
-  _ = ledger.reserve(edit state, "1", Pick { campaign: "spring", position: 0 }, "ann", opening)
   expect choice.choose(state, "ann", Slot {}, opening).passed_over
     == [("spring", :group_limit("g99"))]
 }

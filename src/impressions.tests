@@ -1,15 +1,14 @@
 import tasks
 import server/scenarios { Reply, kill, move_clock, set_disk_fault, start, wait }
 import ./plan { Plan }
-import ./scene {
-  ad_server, add_campaign, ask, count_served, late_plan, planner, settle, with_server,
-}
+import ./samples { catch_up_plan }
+import ./scene { ad_server, add_campaign, ask, count_served, planner, settle, with_server }
 
 with scenarios
 
 test "requests that race for the last impressions don't exceed the total" {
   with_server(() => {
-    add_campaign("spring", Plan { ..late_plan(), total: 2 })
+    add_campaign("spring", Plan { ..catch_up_plan(), total: 2 })
     statuses = simulate(only: [], () => tasks.map_index(3, i => ask("viewer-{i}").status()))
     expect statuses.sorted() == [201, 201, 204]
   })
@@ -21,7 +20,7 @@ fn ask_with_key() -> Reply {
 
 test "whatever fails, a retry doesn't take a second impression" {
   with_server(() => {
-    add_campaign("spring", Plan { ..late_plan(), total: 2 })
+    add_campaign("spring", Plan { ..catch_up_plan(), total: 2 })
     _ = simulate(() => ask_with_key())
     expect ask_with_key().status() == 201
     expect count_served(2) == 1
@@ -30,7 +29,7 @@ test "whatever fails, a retry doesn't take a second impression" {
 
 test "an ad that didn't appear goes back to the total, once" {
   with_server(() => {
-    add_campaign("spring", Plan { ..late_plan(), total: 2 })
+    add_campaign("spring", Plan { ..catch_up_plan(), total: 2 })
     (shown, missed) = (ask("ann"), ask("bo"))
     for _ in 0..2 {
       expect settle(shown, true).text_at("status") == "confirmed"
@@ -46,7 +45,7 @@ test "an ad that didn't appear goes back to the total, once" {
 
 test "an impression expires even if the server was down, and can't be confirmed afterward" {
   with_server(() => {
-    add_campaign("spring", Plan { ..late_plan(), total: 1 })
+    add_campaign("spring", Plan { ..catch_up_plan(), total: 1 })
     forgotten = ask("ann")
     kill()
     move_clock(6m)
@@ -62,7 +61,7 @@ test "an impression expires even if the server was down, and can't be confirmed 
 
 test "of two opposite outcomes at once, only one is recorded" {
   with_server(() => {
-    add_campaign("spring", Plan { ..late_plan(), total: 1 })
+    add_campaign("spring", Plan { ..catch_up_plan(), total: 1 })
     served = ask("ann")
     statuses = simulate(only: [], () => tasks.map_index(2, i => settle(served, i == 0).status()))
     expect statuses.sorted() == [200, 409]
@@ -72,7 +71,7 @@ test "of two opposite outcomes at once, only one is recorded" {
 
 test "an outcome that races with its deadline is either recorded or refused" {
   with_server(() => {
-    add_campaign("spring", Plan { ..late_plan(), total: 3 })
+    add_campaign("spring", Plan { ..catch_up_plan(), total: 3 })
     expect count_served(2) == 2
     served = ask("ann")
     (reply, _) =
@@ -91,7 +90,7 @@ fn serve_at_once(viewers: Size) {
 
 test "a rush of unanswered impressions expires as fast as it was served" {
   with_server(() => {
-    add_campaign("spring", late_plan())
+    add_campaign("spring", catch_up_plan())
     set_disk_fault(:slow(1s))
     began = Clock.monotonic()
     serve_at_once(400)
@@ -107,8 +106,8 @@ test "whatever the traffic and the disk, no impression stays pending long after 
   set_time_limit(120s)
   (crowds, sync) = (each(1, 12), each(20ms, 250ms))
   with_server(() => {
-    add_campaign("brief", Plan { ..late_plan(), confirm_within_seconds: 1 })
-    add_campaign("usual", Plan { ..late_plan(), total: 10_000 })
+    add_campaign("brief", Plan { ..catch_up_plan(), confirm_within_seconds: 1 })
+    add_campaign("usual", Plan { ..catch_up_plan(), total: 10_000 })
     set_disk_fault(:slow(sync))
     for _ in 0..crowds { serve_at_once(50) }
 

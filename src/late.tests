@@ -3,19 +3,17 @@ import tasks
 import time
 import server/scenarios { Reply, kill, move_clock, start, wait }
 import ./plan { Formats, Limit, Name, Order, Placement, Plan }
+import ./samples { midway_plan, opening }
 import ./scene {
-  ad_server, watch, add_campaign, ask, ask_on, blockers, late_plan, opening, planner, put_plan,
-  report_on, settle, watch_on, with_server,
+  ad_server, add_campaign, ask, ask_on, blockers, planner, put_plan, report_on, settle, watch,
+  watch_on, with_server,
 }
 
 with scenarios
 
 fn offer() -> Plan {
   Plan {
-    ..late_plan(),
-    starts: opening - 24h,
-    ends: opening + 24h,
-    ads: ["offer"],
+    ..midway_plan(["offer"], total: 1000),
     confirm_within_seconds: 10,
     late_confirm_seconds: 60,
   }

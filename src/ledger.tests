@@ -1,20 +1,16 @@
-import ./scene { late_plan, opening }
-import ./state { Campaign }
+import ./samples { add_pending, catch_up_plan, one_campaign, one_pending, opening }
 import ./plan { Plan }
 
 test "the deadline holds even before the impression has been expired" {
-  var state = State {}
-  state.campaigns.insert("spring", Campaign { plan: late_plan() })
-  _ = reserve(edit state, "1", Pick { campaign: "spring", position: 0 }, "ann", opening)
+  var state = one_pending()
   expect record_outcome(edit state, "1", true, opening + 5m) fails e
     and e.client_code() == "expired"
   expect record_outcome(edit state, "1", true, opening + 5m - 1ms).status is :confirmed
 }
 
 test "an impression isn't expired if the clock has been set back to before its deadline" {
-  var state = State {}
-  state.campaigns.insert("spring", Campaign { plan: late_plan() })
-  pending = reserve(edit state, "1", Pick { campaign: "spring", position: 0 }, "ann", opening)
+  var state = one_pending()
+  pending = state.impressions.get("1") else panic("it was served")
   expire(edit state, "1", opening + 5m - 1ms)
   expect state.impressions.get("1") == pending
   expire(edit state, "1", opening + 5m)
@@ -22,10 +18,9 @@ test "an impression isn't expired if the clock has been set back to before its d
 }
 
 test "a batch expires the longest overdue first, and none that still has time" {
-  var state = State {}
-  state.campaigns.insert("spring", Campaign { plan: late_plan() })
+  var state = one_campaign()
   for (id, age) in [("a", 5m - 1ms), ("b", 5m), ("c", 9m), ("d", 7m)] {
-    _ = reserve(edit state, id, Pick { campaign: "spring", position: 0 }, "ann", opening - age)
+    add_pending(edit state, id, now: opening - age)
   }
 
   for expected in ["a b", "a", "a"] {
@@ -36,10 +31,8 @@ test "a batch expires the longest overdue first, and none that still has time" {
 }
 
 test "the time for a late confirmation is exact, whether or not the impression has been expired" {
-  var state = State {}
-  plan = Plan { ..late_plan(), total: 1, late_confirm_seconds: 60 }
-  state.campaigns.insert("spring", Campaign { plan })
-  pending = reserve(edit state, "1", Pick { campaign: "spring", position: 0 }, "ann", opening)
+  var state = one_pending(Plan { ..catch_up_plan(), total: 1, late_confirm_seconds: 60 })
+  pending = state.impressions.get("1") else panic("it was served")
   if each(true, false) { expire(edit state, "1", opening + 5m) }
 
   now = opening + each(5m, 6m - 1us)

@@ -2,7 +2,8 @@ import server/access_test { Customer }
 import server/request_search
 import server/scenarios { anonymous, checkpoint, kill, start }
 import ./plan { Plan }
-import ./scene { ad_server, add_campaign, add_group, ask, late_plan, planner, settle, with_server }
+import ./samples { catch_up_plan }
+import ./scene { ad_server, add_campaign, add_group, ask, planner, settle, with_server }
 
 with scenarios
 
@@ -48,7 +49,7 @@ test "it won't start if an ad server's token is a planner's too" {
 
 fn set_up_story(name: Str) -> Customer {
   add_campaign(name, Plan {
-    ..late_plan(),
+    ..catch_up_plan(),
     total: 20,
     hourly_ceiling: 8,
     order: :story,

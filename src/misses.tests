@@ -2,9 +2,9 @@
 import tasks
 import server/scenarios { kill, start, wait }
 import ./plan { Limit, Placement, Plan }
+import ./samples { midway_plan, opening }
 import ./scene {
-  add_campaign, ask, ask_on, blockers, midway_plan, opening, put_plan, report_on, settle, watch,
-  with_server,
+  add_campaign, ask, ask_on, blockers, put_plan, report_on, settle, watch, with_server,
 }
 
 with scenarios

@@ -1,10 +1,10 @@
 import ./plan { even_pattern }
-import ./scene { late_plan, opening }
+import ./samples { catch_up_plan, opening }
 
 const monday = opening - 9h
 
 fn plan_of(total: Count, starts: Moment, ends: Moment, pattern: Pattern = even_pattern) -> Plan {
-  Plan { ..late_plan(), total, starts, ends, pattern }
+  Plan { ..catch_up_plan(), total, starts, ends, pattern }
 }
 
 test "an even pattern spreads the total evenly" {

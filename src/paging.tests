@@ -1,7 +1,8 @@
 import json
 import random { Rng }
 import server/scenarios { kill, start }
-import ./scene { add_campaign, ask, ask_on, midway_plan, planner, settle, watch, with_server }
+import ./samples { midway_plan }
+import ./scene { add_campaign, ask, ask_on, planner, settle, watch, with_server }
 
 with scenarios
 

@@ -1,15 +1,16 @@
 import server/scenarios { kill, move_clock, start }
 import ./plan { Limit, Plan }
+import ./samples { catch_up_plan, opening }
 import ./scene {
-  ad_server, add_campaign, add_group, ask, ask_on, blockers, count_served, late_plan, opening,
-  planner, put_fields, report_on, settle, watch, watch_on, with_server,
+  ad_server, add_campaign, add_group, ask, ask_on, blockers, count_served, planner, put_fields,
+  report_on, settle, watch, watch_on, with_server,
 }
 
 with scenarios
 
 test "a report shows a campaign that its ceiling holds back" {
   with_server(() => {
-    add_campaign("spring", Plan { ..late_plan(), hourly_ceiling: 3 })
+    add_campaign("spring", Plan { ..catch_up_plan(), hourly_ceiling: 3 })
     expect watch("ann", 1) == "a" and count_served(6) == 2
     expect report_on("spring") is Report {
       stage: :running,
@@ -28,7 +29,7 @@ test "a report shows a campaign that its ceiling holds back" {
 
 test "a report names each limit that turned a request away, the costliest first" {
   with_server(() => {
-    add_campaign("saga", Plan { ..late_plan(), order: :story, ads: ["a", "b"] })
+    add_campaign("saga", Plan { ..catch_up_plan(), order: :story, ads: ["a", "b"] })
     add_group("beach", ["a", "b"], per_hour: 1)
     first = ask("ann")
     expect watch("ann", 1) == "-" and settle(first, true).status() == 200
@@ -46,8 +47,8 @@ test "a report names each limit that turned a request away, the costliest first"
 test "a limit is blamed when another campaign gets the request, but not once the total is met" {
   with_server(() => {
     viewer_limits: List<Limit> = [Limit { impressions: 1, per_seconds: 60 }]
-    add_campaign("capped", Plan { ..late_plan(), viewer_limits })
-    add_campaign("small", Plan { ..late_plan(), total: 2, hourly_ceiling: 2, ads: ["b"] })
+    add_campaign("capped", Plan { ..catch_up_plan(), viewer_limits })
+    add_campaign("small", Plan { ..catch_up_plan(), total: 2, hourly_ceiling: 2, ads: ["b"] })
     expect watch("ann", 4) == "a b b -"
     expect blockers("capped") == "viewer_limit 2"
     expect blockers("small") == "" and report_on("small").stage is :finished
@@ -56,8 +57,8 @@ test "a limit is blamed when another campaign gets the request, but not once the
 
 test "reports come in pages, and cover campaigns that aren't running" {
   with_server(() => {
-    add_campaign("future", Plan { ..late_plan(), starts: opening + 1h })
-    add_campaign("past", Plan { ..late_plan(), ends: opening })
+    add_campaign("future", Plan { ..catch_up_plan(), starts: opening + 1h })
+    add_campaign("past", Plan { ..catch_up_plan(), ends: opening })
     expect report_on("future") is Report { stage: :scheduled, due: 0, unreachable: 0, .. }
     expect report_on("past") is Report { stage: :ended_short, due: 1000, unreachable: 1000, .. }
 

@@ -2,9 +2,9 @@
 import tasks
 import server/scenarios { kill, start }
 import ./plan { Ads, Formats, Name, Placement, Plan }
+import ./samples { midway_plan }
 import ./scene {
-  add_campaign, add_group, ask, midway_plan, planner, put_plan, settle, watch, watch_on,
-  with_server,
+  add_campaign, add_group, ask, planner, put_plan, settle, watch, watch_on, with_server,
 }
 
 with scenarios

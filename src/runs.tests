@@ -7,7 +7,7 @@ import ./ledger
 import ./model { Model }
 import ./plan { Ads, Formats, Group, Limit, Limits, Name, Order, Placement, Placements, Plan }
 import ./reports
-import ./scene { midway_plan, opening }
+import ./samples { midway_plan, opening }
 import ./slot { Slot }
 import ./state { State }
 

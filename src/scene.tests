@@ -2,14 +2,12 @@
 import json { Json }
 import server/scenarios { Reply, TestClient, as_user }
 import ./main
-import ./plan { Ads, DistinctAds, Group, Limit, Plan, Repeats }
+import ./plan { DistinctAds, Group, Limit, Plan, Repeats }
 import ./reports { Report }
+import ./samples { midway_plan }
 
 const planner_token = "planner-token-for-tests"
 const ad_server_token = "ad-server-token-for-tests"
-
-// Monday 2027-03-01 at 09:00 UTC. Every scene begins just after it.
-pub const opening = Moment.from_seconds(1_803_891_600)
 
 pub const token_settings: List<Text> = [
   "PLANNER_TOKENS=pat:{planner_token}",
@@ -24,31 +22,6 @@ pub fn planner() -> TestClient {
 
 pub fn ad_server() -> TestClient {
   as_user("edge").with_header("authorization", "Bearer {ad_server_token}")
-}
-
-// A plan that's nine tenths through its run when a scene opens, so it has a lot to catch up on.
-pub fn late_plan() -> Plan {
-  Plan {
-    total: 1000,
-    starts: opening - 90h,
-    ends: opening + 10h,
-    hourly_ceiling: 1000,
-    viewer_limits: [],
-    ads: ["a"],
-    order: :rotation,
-  }
-}
-
-// A large rotation that's halfway through its two days.
-pub fn midway_plan(ads: Ads) -> Plan {
-  Plan {
-    ..late_plan(),
-    total: 100_000,
-    hourly_ceiling: 100_000,
-    starts: opening - 24h,
-    ends: opening + 24h,
-    ads,
-  }
 }
 
 pub fn put_plan(name: Str, plan: Plan) -> Reply {
@@ -89,13 +62,15 @@ pub fn watch(viewer: Str, times: Size) -> Text {
   ads.join(" ")
 }
 
-// Sends a plan for 1,000 impressions that's halfway through its two days, with these JSON fields.
+// Sends a `midway_plan` for 1,000 impressions, with these JSON fields in place of its ads. The
+// optional fields are left out, so the server's defaults apply.
 pub fn put_fields(name: Str, fields: Str, order: Str = "rotation", limits: Str = "") -> Reply {
+  plan = midway_plan(["a"], total: 1000)
   usual = json.object()
-    .put("total", 1000)
-    .put("hourly_ceiling", 1000)
-    .put("starts", "{opening - 24h}")
-    .put("ends", "{opening + 24h}")
+    .put("total", plan.total)
+    .put("hourly_ceiling", plan.hourly_ceiling)
+    .put("starts", "{plan.starts}")
+    .put("ends", "{plan.ends}")
     .put("order", order)
     .finish()
   planner()

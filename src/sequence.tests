@@ -3,12 +3,13 @@ import server/scenarios { move_clock, power_loss, start, wait }
 import ./campaigns
 import ./model { sees_too_soon }
 import ./plan { Ads, Order }
-import ./scene { add_campaign, ask, late_plan, opening, put_plan, settle, watch, with_server }
+import ./samples { catch_up_plan, opening }
+import ./scene { add_campaign, ask, put_plan, settle, watch, with_server }
 import ./state { Campaign }
 
 with scenarios
 
-fn three_ads(order: Order) -> Plan { Plan { ..late_plan(), order, ads: ["a", "b", "c"] } }
+fn three_ads(order: Order) -> Plan { Plan { ..catch_up_plan(), order, ads: ["a", "b", "c"] } }
 
 test "each viewer gets the ads in order, and a plain story only once" {
   (order, expected, second) = each(
@@ -70,13 +71,13 @@ test "a rotation's ads can be replaced as it runs, but it can't become a story" 
     add_campaign("spring", three_ads(:rotation))
     expect watch("ann", 2) == "a b"
     expect put_plan("spring", three_ads(:story)).text_at("error") == "order_is_fixed"
-    expect put_plan("spring", Plan { ..late_plan(), ads: ["z"] }).status() == 200
+    expect put_plan("spring", Plan { ..catch_up_plan(), ads: ["z"] }).status() == 200
     expect watch("ann", 2) == "z z"
   })
 }
 
 test "another campaign can't give away a later chapter, whichever is planned first" {
-  spoiler = Plan { ..late_plan(), order: each(Order.all), ads: ["a", "c"] }
+  spoiler = Plan { ..catch_up_plan(), order: each(Order.all), ads: ["a", "c"] }
   (first, second) = each((three_ads(:story), spoiler), (spoiler, three_ads(:story)))
   with_server(() => {
     add_campaign("first", first)
@@ -97,12 +98,12 @@ test "a chapter that a story repeats doesn't stand in for the ones in between" {
 test "a campaign can't be edited into spoiling a story, or a story into being spoiled" {
   with_server(() => {
     saga = three_ads(:story)
-    recap = Plan { ..late_plan(), starts: saga.ends, ends: saga.ends + 1h, ads: ["c"] }
+    recap = Plan { ..catch_up_plan(), starts: saga.ends, ends: saga.ends + 1h, ads: ["c"] }
     add_campaign("saga", saga)
-    add_campaign("teaser", late_plan())
+    add_campaign("teaser", catch_up_plan())
     add_campaign("recap", recap)
     edits = [
-      ("teaser", Plan { ..late_plan(), ads: ["a", "b"] }),
+      ("teaser", Plan { ..catch_up_plan(), ads: ["a", "b"] }),
       ("recap", Plan { ..recap, starts: saga.ends - 1ms }),
       ("saga", Plan { ..saga, ends: saga.ends + 1ms }),
       ("saga", Plan { ..saga, ads: ["b", "a"] }),
@@ -115,7 +116,7 @@ test "a campaign can't be edited into spoiling a story, or a story into being sp
 }
 
 test "a campaign that has ended doesn't hold back one that ran beside it" {
-  recap = Plan { ..late_plan(), ads: ["c"] }
+  recap = Plan { ..catch_up_plan(), ads: ["c"] }
   (first, second) = each((three_ads(:story), recap), (recap, three_ads(:story)))
   with_server(() => {
     add_campaign("first", Plan { ..first, ends: opening + 1h })

@@ -2,18 +2,10 @@
 import ./choice { Pick }
 import ./ledger
 import ./plan { Formats, Limit, Placement }
-import ./scene { late_plan, opening }
+import ./samples { catch_up_plan, one_pending, opening }
 import ./slot { Slot }
 
 const deadline = opening + 5m
-
-// Returns a state with one campaign, "spring", whose first ad is pending for "ann" with the id "1".
-fn one_pending(plan: Plan = late_plan()) -> State {
-  var state = State {}
-  state.campaigns.insert("spring", Campaign { plan })
-  _ = ledger.reserve(edit state, "1", Pick { campaign: "spring", position: 0 }, "ann", opening)
-  state
-}
 
 // Returns the name of the rule that refuses the change, if any does.
 fn rule_against(before: State, change: fn(edit State), now: Moment = opening) -> Text? {
@@ -46,7 +38,7 @@ test "a campaign is never removed" {
 }
 
 test "a campaign never exceeds its total" {
-  sold_out = one_pending(Plan { ..late_plan(), total: 1 })
+  sold_out = one_pending(Plan { ..catch_up_plan(), total: 1 })
   expect rule_against(sold_out, state => state.force_second())
     == "a campaign never exceeds its total"
 }
@@ -114,7 +106,7 @@ test "no outcome is taken once the deadline has come" {
 }
 
 test "a late confirmation needs its plan's leave, and keeps its deadline" {
-  var before = one_pending(Plan { ..late_plan(), late_confirm_seconds: 60 })
+  var before = one_pending(Plan { ..catch_up_plan(), late_confirm_seconds: 60 })
   if each(true, false) { ledger.expire(edit before, "1", deadline) }
   var confirmed = copy before
   _ = ledger.record_outcome(edit confirmed, "1", true, deadline)
@@ -122,7 +114,7 @@ test "a late confirmation needs its plan's leave, and keeps its deadline" {
   (is_allowed, delay, shift) = (each(true, false), each(0s, 1m - 1ms, 1m), each(0s, 1ms))
   _ = confirmed.impressions.update("1", impression => { impression.closes_at += shift })
   if not is_allowed {
-    _ = before.campaigns.update("spring", it => { it.plan = late_plan() })
+    _ = before.campaigns.update("spring", it => { it.plan = catch_up_plan() })
   }
 
   rule = rule_against(before, state => { state = copy confirmed }, now: deadline + delay)
@@ -130,7 +122,7 @@ test "a late confirmation needs its plan's leave, and keeps its deadline" {
 }
 
 test "an expired impression can only become confirmed" {
-  var expired = one_pending(Plan { ..late_plan(), late_confirm_seconds: 60 })
+  var expired = one_pending(Plan { ..catch_up_plan(), late_confirm_seconds: 60 })
   ledger.expire(edit expired, "1", deadline)
   (status, pending) = each((Status.missed, 0), (Status.pending, 1))
   rule = rule_against(expired, state => {
@@ -166,16 +158,16 @@ test "an hour's count matches its impressions" {
 }
 
 test "no hour goes over its ceiling" {
-  full = one_pending(Plan { ..late_plan(), hourly_ceiling: 1 })
+  full = one_pending(Plan { ..catch_up_plan(), hourly_ceiling: 1 })
   expect rule_against(full, state => state.force_second()) == "no hour goes over its ceiling"
 }
 
 test "only what's due is served, and only on the air" {
   plan = each(
-    Plan { ..late_plan(), total: 120, starts: opening },
-    Plan { ..late_plan(), starts: opening + 1ms },
-    Plan { ..late_plan(), ends: opening },
-    Plan { ..late_plan(), pattern: List.filled_by(24, hour => if hour == 9 { 0 } else { 1 }) },
+    Plan { ..catch_up_plan(), total: 120, starts: opening },
+    Plan { ..catch_up_plan(), starts: opening + 1ms },
+    Plan { ..catch_up_plan(), ends: opening },
+    Plan { ..catch_up_plan(), pattern: List.filled_by(24, hour => if hour == 9 { 0 } else { 1 }) },
   )
 
   expect rule_against(one_pending(plan), state => state.force_second())
@@ -183,7 +175,7 @@ test "only what's due is served, and only on the air" {
 }
 
 test "an ad is only served where its campaign runs" {
-  before = one_pending(Plan { ..late_plan(), placements: [Placement { name: "sport" }] })
+  before = one_pending(Plan { ..catch_up_plan(), placements: [Placement { name: "sport" }] })
   pick = Pick { campaign: "spring", position: 0, slot: Slot { placement: each(none, "news") } }
   rule = rule_against(before, state => { _ = ledger.reserve(edit state, "2", pick, "bo", opening) })
   expect rule == "an ad is only served where its campaign runs"
@@ -191,7 +183,7 @@ test "an ad is only served where its campaign runs" {
 
 test "an ad is only served in a format that it has" {
   by_ad = Map<Name, Formats>.of_pairs([("a", ["video"]), ("b", ["banner"])])
-  plan = Plan { ..late_plan(), ads: ["a", "b"], formats: each(none, some(by_ad)) }
+  plan = Plan { ..catch_up_plan(), ads: ["a", "b"], formats: each(none, some(by_ad)) }
   rule = rule_against(one_pending(plan), state => {
     state.force_second()
     _ = state.impressions.update("2", second => { second.format = "banner" })
@@ -217,7 +209,7 @@ test "a placement's count matches its impressions" {
 
 test "no placement goes over its limit" {
   var full =
-    one_pending(Plan { ..late_plan(), placements: [Placement { name: "sport", at_most: 1 }] })
+    one_pending(Plan { ..catch_up_plan(), placements: [Placement { name: "sport", at_most: 1 }] })
   expect rule_against(full, state => state.serve_on_sport("2")) is none
   full.serve_on_sport("2")
   expect rule_against(full, state => state.serve_on_sport("3"))
@@ -232,8 +224,12 @@ test "a viewer's progress counts their impressions" {
 }
 
 test "a chapter follows the last one that was confirmed" {
-  var begun =
-    one_pending(Plan { ..late_plan(), order: each(:story, :looping_story), ads: ["a", "b", "c"] })
+  var begun = one_pending(Plan {
+    ..catch_up_plan(),
+    order: each(:story, :looping_story),
+    ads: ["a", "b", "c"],
+  })
+
   is_confirmed = each(true, false)
   if is_confirmed { _ = ledger.record_outcome(edit begun, "1", true, opening) }
 
@@ -249,7 +245,7 @@ test "a chapter follows the last one that was confirmed" {
 const moving_rule = "confirming a viewer's next chapter moves them on by one"
 
 test "a viewer moves on for their next chapter, and for nothing else" {
-  var before = one_pending(Plan { ..late_plan(), order: :looping_story, ads: ["a", "a"] })
+  var before = one_pending(Plan { ..catch_up_plan(), order: :looping_story, ads: ["a", "a"] })
   (position, lap, is_chapter) = (each(0, 1), each(0, 1), each(true, false))
   _ = before.impressions.update("1", it => { it = Impression { ..it, position, lap, is_chapter } })
 
@@ -266,7 +262,7 @@ test "a viewer moves on for their next chapter, and for nothing else" {
 }
 
 test "two impressions of one chapter don't move a viewer on twice" {
-  var before = one_pending(Plan { ..late_plan(), order: :story, ads: ["a", "b", "c"] })
+  var before = one_pending(Plan { ..catch_up_plan(), order: :story, ads: ["a", "b", "c"] })
   before.force_second()
   rule = rule_against(before, state => {
     for id in ["1", "2"] { _ = ledger.record_outcome(edit state, id, true, opening) }
@@ -277,7 +273,7 @@ test "two impressions of one chapter don't move a viewer on twice" {
 }
 
 test "a story that has begun isn't rewritten" {
-  rule = rule_against(one_pending(Plan { ..late_plan(), order: :story }), state => {
+  rule = rule_against(one_pending(Plan { ..catch_up_plan(), order: :story }), state => {
     _ = state.campaigns.update("spring", campaign => { campaign.plan.ads = ["z", "a"] })
   })
 
@@ -285,8 +281,8 @@ test "a story that has begun isn't rewritten" {
 }
 
 test "no campaign spoils another's story" {
-  story = Plan { ..late_plan(), order: :story, ads: ["a", "b"] }
-  spoiler = Plan { ..late_plan(), ads: ["b"] }
+  story = Plan { ..catch_up_plan(), order: :story, ads: ["a", "b"] }
+  spoiler = Plan { ..catch_up_plan(), ads: ["b"] }
   (first, second) = each((story, spoiler), (spoiler, story))
   rule = rule_against(one_pending(first), state => {
     state.campaigns.insert("autumn", Campaign { plan: second })
@@ -298,12 +294,12 @@ test "no campaign spoils another's story" {
 const once_a_minute = Limit { impressions: 1, per_seconds: 60 }
 
 test "a campaign's limit for a viewer is never exceeded" {
-  full = one_pending(Plan { ..late_plan(), viewer_limits: [once_a_minute] })
+  full = one_pending(Plan { ..catch_up_plan(), viewer_limits: [once_a_minute] })
   expect rule_against(full, state => state.force_second()) == "a viewer's limits are never exceeded"
 }
 
 test "a group's limit for a viewer is never exceeded" {
-  var full = one_pending(Plan { ..late_plan(), ads: ["a", "b"] })
+  var full = one_pending(Plan { ..catch_up_plan(), ads: ["a", "b"] })
   full.groups.insert("twins", Group { ads: ["a", "b"], viewer_limits: [once_a_minute] })
   expect rule_against(full, state => state.force_second(1))
     == "a viewer's limits are never exceeded"
@@ -369,7 +365,7 @@ test "a campaign that's held back isn't served" {
 }
 
 test "only a rotation's new viewers decide where the next one starts" {
-  before = one_pending(Plan { ..late_plan(), ads: ["a", "b"] })
+  before = one_pending(Plan { ..catch_up_plan(), ads: ["a", "b"] })
   (viewer, moves) = (each("ann", "bo"), each(true, false))
   rule = rule_against(before, state => {
     _ = ledger.reserve(edit state, "2", Pick { campaign: "spring", position: 1 }, viewer, opening)

@@ -2,13 +2,12 @@ import server/saved_state
 import server/saved_state_disk
 import server/scenarios { kill, start }
 import server/store
-import ./choice { Pick }
+import ./choice
 import ./ledger
 import ./main
 import ./plan { Limit, Plan }
-import ./scene {
-  ad_server, add_campaign, add_group, late_plan, opening, planner, put_plan, token_settings, watch,
-}
+import ./samples { add_pending, catch_up_plan, one_campaign, opening }
+import ./scene { ad_server, add_campaign, add_group, planner, put_plan, token_settings, watch }
 import ./slot { Slot }
 import ./state { Campaign, CampaignIndexes, Impression, ImpressionIndexes, Progress }
 
@@ -19,11 +18,8 @@ fn State.forget_sightings(edit self) {
 }
 
 fn one_of_each_status() -> State {
-  var state = State {}
-  state.campaigns.insert("spring", Campaign { plan: late_plan() })
-  for id in ["confirmed", "expired", "missed", "pending"] {
-    _ = ledger.reserve(edit state, id, Pick { campaign: "spring", position: 0 }, "ann", opening)
-  }
+  var state = one_campaign()
+  for id in ["confirmed", "expired", "missed", "pending"] { add_pending(edit state, id) }
 
   _ = ledger.record_outcome(edit state, "confirmed", true, opening + 1m)
   _ = ledger.record_outcome(edit state, "missed", false, opening + 1m)
@@ -61,7 +57,7 @@ fn main_on_older_data() -> u8 {
 test "what a viewer saw before an upgrade still counts" with scenarios {
   scenarios.run(main_on_older_data, settings: token_settings, () => {
     viewer_limits: List<Limit> = [Limit { impressions: 3, per_seconds: 3600 }]
-    add_campaign("spring", Plan { ..late_plan(), viewer_limits, ads: ["a", "b"] })
+    add_campaign("spring", Plan { ..catch_up_plan(), viewer_limits, ads: ["a", "b"] })
     add_group("jingle", ["a"], per_hour: 1)
     expect watch("ann", 2) == "a b"
     kill()
@@ -82,8 +78,8 @@ test "batches of any size add the delivery rows that serving would have" {
 }
 
 fn State.serve_without_lap(edit self, id: Str, position: Size, now: Moment) {
-  served = ledger.reserve(edit self, id, Pick { campaign: "saga", position }, "ann", now)
-  @impressions.put(id, Impression { ..served, lap: none })
+  add_pending(edit self, id, position, now)
+  _ = @impressions.update(id, served => { served.lap = none })
 }
 
 fn State.chapter_after_confirming(edit self, id: Str, now: Moment) -> Size? {
@@ -92,9 +88,13 @@ fn State.chapter_after_confirming(edit self, id: Str, now: Moment) -> Size? {
 }
 
 test "a chapter that an earlier release served only moves its viewer on in its own lap" {
-  var state = State {}
-  plan = Plan { ..late_plan(), order: :looping_story, ads: ["a", "b"], late_confirm_seconds: 3600 }
-  state.campaigns.insert("saga", Campaign { plan })
+  var state = one_campaign(Plan {
+    ..catch_up_plan(),
+    order: :looping_story,
+    ads: ["a", "b"],
+    late_confirm_seconds: 3600,
+  })
+
   state.serve_without_lap("stale", 0, opening)
   ledger.expire(edit state, "stale", opening + 5m)
   for position in 0..2 {
@@ -158,7 +158,7 @@ test "impressions from before an upgrade are billed once, and can be settled" wi
 test "a viewer goes on from the turn that an earlier release saved, and moves nobody else's"
     with scenarios {
   scenarios.run(main_after_older_release, settings: token_settings + ["IS_FIRST_START=yes"], () => {
-    expect put_plan("spring", Plan { ..late_plan(), ads: ["a", "b", "c"] }).status() == 200
+    expect put_plan("spring", Plan { ..catch_up_plan(), ads: ["a", "b", "c"] }).status() == 200
     expect watch("ann", 1) == "b" and watch("bo", 1) == "a"
   })
 }
