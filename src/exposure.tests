@@ -15,12 +15,12 @@ fn limited(viewer_limits: Limits) -> Plan { Plan { ..catch_up_plan(), viewer_lim
 test "a campaign that's catching up keeps to each of a viewer's limits" {
   with_server(() => {
     add_campaign("spring", limited([twice_an_hour, thrice_a_day]))
-    expect watch("ann", 3) == "a a -"
-    expect watch("an", 1) == "a" and watch("anna", 1) == "a"
+    expect watch("ann", times: 3) == "a a -"
+    expect watch("an") == "a" and watch("anna") == "a"
     move_clock(59m)
-    expect watch("ann", 1) == "-"
+    expect watch("ann") == "-"
     move_clock(5h)
-    expect watch("ann", 2) == "a -"
+    expect watch("ann", times: 2) == "a -"
   })
 }
 
@@ -28,27 +28,27 @@ test "a pending or expired impression counts, and a missed one doesn't" {
   with_server(() => {
     add_campaign("spring", limited([once_an_hour]))
     missed = ask("ann")
-    expect watch("ann", 1) == "-"
+    expect watch("ann") == "-"
     expect settle(missed, false).status() == 200
 
     // This one may have appeared at any time in its five minutes.
     expect ask("ann").status() == 201
     move_clock(64m)
     wait(3s)
-    expect watch("ann", 1) == "-"
+    expect watch("ann") == "-"
     move_clock(1m)
-    expect watch("ann", 1) == "a"
+    expect watch("ann") == "a"
   })
 }
 
 test "a new limit counts what was seen before it, even if the clock is set back" {
   with_server(() => {
     add_campaign("spring", catch_up_plan())
-    expect watch("ann", 3) == "a a a"
+    expect watch("ann", times: 3) == "a a a"
     expect put_plan("spring", limited([twice_an_hour])).status() == 200
-    expect watch("ann", 1) == "-"
+    expect watch("ann") == "-"
     move_clock(-3h)
-    expect watch("ann", 1) == "-"
+    expect watch("ann") == "-"
   })
 }
 

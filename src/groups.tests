@@ -1,10 +1,9 @@
-import json
 import tasks
-import server/scenarios { Reply, move_clock }
+import server/scenarios { move_clock }
 import ./choice
-import ./plan { DistinctAds, Limit, Plan }
+import ./plan { Limit, Plan }
 import ./samples { catch_up_plan, one_pending, opening }
-import ./scene { add_campaign, add_group, ask, planner, watch, with_server }
+import ./scene { add_campaign, add_group, ask, planner, put_group, watch, with_server }
 import ./slot { Slot }
 
 with scenarios
@@ -14,9 +13,9 @@ test "near-identical ads share a limit across campaigns" {
     add_campaign("north", Plan { ..catch_up_plan(), ads: ["red"] })
     add_campaign("south", Plan { ..catch_up_plan(), ads: ["blue"] })
     add_group("cars", ["red", "blue"], per_hour: 3)
-    expect watch("ann", 2) == "red blue"
+    expect watch("ann", times: 2) == "red blue"
     expect ask("ann").status() == 201
-    expect watch("ann", 1) == "-" and watch("bo", 1) == "blue"
+    expect watch("ann") == "-" and watch("bo") == "blue"
   })
 }
 
@@ -35,7 +34,7 @@ test "a rotation skips the ads of a full group, and an ad answers to every group
     add_campaign("spring", Plan { ..catch_up_plan(), ads: ["a", "b", "c"] })
     add_group("all", ["a", "b", "c"], per_hour: 5)
     add_group("jingle", ["a"], per_hour: 1)
-    expect watch("ann", 6) == "a b c b c -"
+    expect watch("ann", times: 6) == "a b c b c -"
   })
 }
 
@@ -43,22 +42,22 @@ test "a story waits for a chapter whose group is full, and doesn't skip it" {
   with_server(() => {
     add_campaign("spring", Plan { ..catch_up_plan(), order: :story, ads: ["a", "b", "c"] })
     add_group("beach", ["a", "b"], per_hour: 1)
-    expect watch("ann", 2) == "a -"
+    expect watch("ann", times: 2) == "a #1 -"
     move_clock(1h)
-    expect watch("ann", 2) == "b c"
+    expect watch("ann", times: 2) == "b #2 c #3"
   })
 }
 
 test "a new group counts what was seen before it, until it's removed" {
   with_server(() => {
     add_campaign("spring", Plan { ..catch_up_plan(), ads: ["a", "b"] })
-    expect watch("ann", 1) == "a"
+    expect watch("ann") == "a"
     add_group("twins", ["a", "b"], per_hour: 1)
     expect planner().get("/groups/twins").json_at("ads") == `["a","b"]`
-    expect watch("ann", 1) == "-"
+    expect watch("ann") == "-"
     expect planner().delete("/groups/twins").status() == 204
     expect planner().delete("/groups/twins").status() == 404
-    expect watch("ann", 1) == "b"
+    expect watch("ann") == "b"
   })
 }
 
@@ -66,11 +65,6 @@ test "a group can't list an ad twice, which would count it twice" {
   with_server(() => {
     expect planner().put("/groups/twins", `{"ads":["a","a"],"viewer_limits":[]}`).status() == 400
   })
-}
-
-fn put_group(name: Str, ads: DistinctAds) -> Reply {
-  group = Group { ads, viewer_limits: [Limit { impressions: 2, per_seconds: 60 }] }
-  planner().put("/groups/{name}", json.encode(group))
 }
 
 test "an ad can't be added to more than 100 groups" {
@@ -83,7 +77,7 @@ test "an ad can't be added to more than 100 groups" {
     expect put_group("g101", ["y"]).status() == 201
     expect put_group("g101", ["y", "x"]).status() == 409
     expect planner().get("/groups/g101").json_at("ads") == `["y"]`
-    expect put_group("g1", ["x"]).status() == 200
+    expect put_group("g1", ["x"], per_hour: 2).status() == 200
     expect planner().delete("/groups/g2").status() == 204
     expect put_group("g101", ["y", "x"]).status() == 200
   })

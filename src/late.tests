@@ -5,8 +5,8 @@ import server/scenarios { Reply, kill, move_clock, start, wait }
 import ./plan { Formats, Limit, Name, Order, Placement, Plan }
 import ./samples { midway_plan, opening }
 import ./scene {
-  ad_server, add_campaign, ask, ask_on, blockers, planner, put_plan, report_on, settle, watch,
-  watch_on, with_server,
+  ad_server, add_campaign, ask, blockers, delivery_rows, planner, put_plan, report_on, settle,
+  wait_until, watch, with_server, zero,
 }
 
 with scenarios
@@ -23,11 +23,6 @@ fn story() -> Plan {
   Plan { ..offer(), order: :story, ads: ["leaving", "lost", "home"] }
 }
 
-// Each scene's seconds count from here.
-const zero = opening + 10s
-
-fn wait_until(second: Int) { wait(zero + 1s * second - Clock.now()) }
-
 fn with_sale(plan: Plan, scene: fn()) {
   with_server(() => {
     add_campaign("sale", plan)
@@ -43,15 +38,13 @@ fn counts() -> Text {
   "{report.confirmed} confirmed, {report.pending} pending"
 }
 
-fn rows() -> Text { planner().get("/reports/sale/delivery").json_at("rows") }
-
 test "a late confirmation is counted once" {
   with_sale(
     Plan { ..offer(), formats: Map<Name, Formats>.of_pairs([("offer", ["banner"])]) },
     () => {
-      served = ask_on("a", "news", "banner")
+      served = ask("a", "news", "banner")
       wait_until(20)
-      expect counts() == "0 confirmed, 0 pending" and rows() == "[]"
+      expect counts() == "0 confirmed, 0 pending" and delivery_rows("sale") == "[]"
       wait_until(30)
       reply = settle(served, true)
       expect reply.status() == 200 and reply.text_at("status") == "confirmed"
@@ -64,7 +57,7 @@ test "a late confirmation is counted once" {
       expect again.status() == 200 and again.body == reply.body
       expect settle(served, false).text_at("error") == "already_settled"
       expect counts() == "1 confirmed, 0 pending"
-      expect rows()
+      expect delivery_rows("sale")
         == `[{"placement":"news","ad":"offer","format":"banner","confirmed":1,"pending":0}]`
     },
   )
@@ -118,7 +111,7 @@ test "a story goes on after a late confirmation" {
     wait_until(30)
     expect settle(first, true).int_at("chapter") == 1
     wait_until(31)
-    expect watch_on("a", "") == "lost #2"
+    expect watch("a") == "lost #2"
   })
 }
 
@@ -164,26 +157,26 @@ test "a late confirmation doesn't take a campaign past its total, or past a plac
 
   resale_appears = each(true, false)
   with_sale(plan, () => {
-    first = ask_on("a", "news")
+    first = ask("a", "news")
     wait_until(20)
-    resale = ask_on("b", "news")
+    resale = ask("b", "news")
     refusal = settle(first, true)
     expect refusal.status() == 409 and refusal.text_at("error") == "expired"
     expect counts() == "0 confirmed, 1 pending"
 
     expect settle(resale, resale_appears).status() == 200
     expect settle(first, true).status() == if resale_appears { 409 } else { 200 }
-    expect counts() == "1 confirmed, 0 pending" and ask_on("c", "news").status() == 204
+    expect counts() == "1 confirmed, 0 pending" and ask("c", "news").status() == 204
   })
 }
 
 test "a late confirmation is billed though its placement was dropped and the ceiling is full" {
   with_sale(Plan { ..offer(), hourly_ceiling: 1 }, () => {
-    served = ask_on("a", "news")
+    served = ask("a", "news")
     wait_until(20)
     change_plan(Plan { ..offer(), hourly_ceiling: 1, placements: [Placement { name: "sport" }] })
     expect settle(served, true).status() == 200
-    expect rows() == `[{"placement":"news","ad":"offer","confirmed":1,"pending":0}]`
+    expect delivery_rows("sale") == `[{"placement":"news","ad":"offer","confirmed":1,"pending":0}]`
   })
 }
 
@@ -191,10 +184,10 @@ test "a late confirmation is billed though the campaign is on its pace, which th
   with_sale(Plan { ..offer(), total: 24, starts: opening }, () => {
     first = ask("a")
     wait_until(20)
-    expect watch("b", 2) == "offer -"
+    expect watch("b", times: 2) == "offer -"
     expect settle(first, true).status() == 200
     move_clock(1h)
-    expect report_on("sale").due == 2 and watch("b", 1) == "-"
+    expect report_on("sale").due == 2 and watch("b") == "-"
   })
 }
 
@@ -209,7 +202,8 @@ test "a chapter that's confirmed twice is billed twice, and doesn't skip the nex
     }
 
     expect counts() == "2 confirmed, 0 pending"
-    expect watch("a", 3) == if order is :story { "lost home -" } else { "lost home leaving" }
+    expect watch("a", times: 3)
+      == "lost #2 home #3 " + if order is :story { "-" } else { "leaving #1" }
   })
 }
 
@@ -219,7 +213,7 @@ test "a viewer whose chapter is confirmed late waits until its repeat is settled
     wait_until(20)
     again = ask("a")
     expect settle(expired, true).status() == 200 and ask("a").status() == 204
-    expect settle(again, false).status() == 200 and watch("a", 1) == "lost"
+    expect settle(again, false).status() == 200 and watch("a") == "lost #2"
   })
 }
 
@@ -227,13 +221,13 @@ test "a late confirmation only moves a viewer on in the lap that it's from" {
   with_sale(Plan { ..story(), order: :looping_story }, () => {
     first_lap = ask("a")
     wait_until(20)
-    expect watch("a", 3) == "leaving lost home"
+    expect watch("a", times: 3) == "leaving #1 lost #2 home #3"
     expect settle(first_lap, true).status() == 200
 
     second_lap = ask("a")
     expect second_lap.int_at("chapter") == 1
     wait_until(40)
-    expect settle(second_lap, true).status() == 200 and watch("a", 1) == "lost"
+    expect settle(second_lap, true).status() == 200 and watch("a") == "lost #2"
   })
 }
 
@@ -243,7 +237,7 @@ test "a late confirmation doesn't skip a chapter of a story that was written sin
     wait_until(20)
     change_plan(Plan { ..story(), ads: ["packing", "leaving"] })
     expect settle(served, true).status() == 200 and counts() == "1 confirmed, 0 pending"
-    expect watch("a", 3) == "packing leaving -"
+    expect watch("a", times: 3) == "packing #1 leaving #2 -"
   })
 }
 
@@ -269,7 +263,8 @@ test "whatever fails, a late confirmation that's sent many times is billed once"
     wait_until(10)
     _ = simulate(() => tasks.map_index(2, _ => settle(served, true)))
     expect settle(served, true).status() == 200
-    expect rows() == `[{"ad":"leaving","confirmed":1,"pending":0}]` and watch("a", 1) == "lost"
+    expect delivery_rows("sale") == `[{"ad":"leaving","confirmed":1,"pending":0}]`
+      and watch("a") == "lost #2"
   })
 }
 

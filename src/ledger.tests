@@ -1,5 +1,5 @@
-import ./samples { add_pending, catch_up_plan, one_campaign, one_pending, opening }
 import ./plan { Plan }
+import ./samples { add_pending, catch_up_plan, one_campaign, one_pending, opening }
 
 test "the deadline holds even before the impression has been expired" {
   var state = one_pending()

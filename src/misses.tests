@@ -1,10 +1,10 @@
 // Campaigns whose ads keep failing to appear.
 import tasks
-import server/scenarios { kill, start, wait }
+import server/scenarios { kill, start }
 import ./plan { Limit, Placement, Plan }
-import ./samples { midway_plan, opening }
+import ./samples { midway_plan }
 import ./scene {
-  add_campaign, ask, ask_on, blockers, put_plan, report_on, settle, watch, with_server,
+  add_campaign, ask, blockers, put_plan, report_on, settle, wait_until, watch, with_server,
 }
 
 with scenarios
@@ -13,7 +13,7 @@ test "a broken ad gets 20 requests, and leaves the rest to another campaign" {
   set_time_limit(120s)
   with_server(() => {
     add_campaign("good", midway_plan(["good"]))
-    expect not watch("earlier", 100).contains("-")
+    expect not watch("earlier", times: 100).contains("-")
     add_campaign("broken", Plan {
       ..midway_plan(["broken"]),
       total: 100,
@@ -30,11 +30,6 @@ test "a broken ad gets 20 requests, and leaves the rest to another campaign" {
     expect blockers("broken") == "not_appearing 980" and blockers("good") == ""
   })
 }
-
-// Each scene's seconds count from here.
-const zero = opening + 10s
-
-fn wait_until(second: Int) { wait(zero + 1s * second - Clock.now()) }
 
 fn miss(viewer: Str) { expect settle(ask(viewer), false).status() == 200 }
 
@@ -98,10 +93,10 @@ test "a hold is blamed before any other limit, but not for a slot that doesn't s
   with_server(() => {
     plan = Plan { ..midway_plan(["a"]), placements: [Placement { name: "sport" }] }
     add_campaign("broken", plan)
-    expect ask_on("ann", "sport").status() == 201
-    for _ in 0..20 { expect settle(ask_on("bo", "sport"), false).status() == 200 }
+    expect ask("ann", "sport").status() == 201
+    for _ in 0..20 { expect settle(ask("bo", "sport"), false).status() == 200 }
     expect put_plan("broken", Plan { ..plan, hourly_ceiling: 1 }).status() == 200
-    expect ask_on("ann", "sport").status() == 204 and ask_on("ann", "news").status() == 204
+    expect ask("ann", "sport").status() == 204 and ask("ann", "news").status() == 204
     expect blockers("broken") == "not_appearing 1"
   })
 }

@@ -2,7 +2,7 @@ import json
 import random { Rng }
 import server/scenarios { kill, start }
 import ./samples { midway_plan }
-import ./scene { add_campaign, ask, ask_on, planner, settle, watch, with_server }
+import ./scene { add_campaign, ask, planner, settle, watch, with_server }
 
 with scenarios
 
@@ -23,7 +23,7 @@ fn ads_on(query: Str) -> Text {
 test "a damaged `from` is refused, and doesn't give the first page again" {
   with_server(() => {
     for name in ["spring", "summer"] { add_campaign(name, midway_plan(["a", "c", "d"])) }
-    expect watch("ann", 6) == "a a c c d d"
+    expect watch("ann", times: 6) == "a a c c d d"
     next = first_next(delivery)
     expect ads_on("limit=1") == "a"
     expect ads_on("from={next}") == "c d"
@@ -51,7 +51,7 @@ test "a `next` still works when the row before it has gone" {
   with_server(() => {
     add_campaign("spring", midway_plan(["a", "c", "d"]))
     pending = ask("ann")
-    expect watch("ann", 2) == "c d"
+    expect watch("ann", times: 2) == "c d"
     next = first_next(delivery)
     expect settle(pending, false).text_at("ad") == "a"
     expect ads_on("from={next}") == "c d"
@@ -90,7 +90,7 @@ test "pages have each item once, and a list only takes a `from` that it gave" (s
     names = ["a", "a-", "reports"]
     for name in names { add_campaign(name, midway_plan(["a", "a-"])) }
     for _ in 0..12 {
-      expect ask_on("ann", ["", "a", "b"][rng.below(3)]).status() == 201
+      expect ask("ann", ["", "a", "b"][rng.below(3)]).status() == 201
     }
 
     var lists: List<(Text, Text)> = [("/reports", "reports")]

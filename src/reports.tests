@@ -2,8 +2,8 @@ import server/scenarios { kill, move_clock, start }
 import ./plan { Limit, Plan }
 import ./samples { catch_up_plan, opening }
 import ./scene {
-  ad_server, add_campaign, add_group, ask, ask_on, blockers, count_served, planner, put_fields,
-  report_on, settle, watch, watch_on, with_server,
+  ad_server, add_campaign, add_group, ask, blockers, count_served, delivery_rows, planner,
+  put_fields, report_on, settle, watch, with_server,
 }
 
 with scenarios
@@ -11,7 +11,7 @@ with scenarios
 test "a report shows a campaign that its ceiling holds back" {
   with_server(() => {
     add_campaign("spring", Plan { ..catch_up_plan(), hourly_ceiling: 3 })
-    expect watch("ann", 1) == "a" and count_served(6) == 2
+    expect watch("ann") == "a" and count_served(6) == 2
     expect report_on("spring") is Report {
       stage: :running,
       total: 1000,
@@ -32,10 +32,10 @@ test "a report names each limit that turned a request away, the costliest first"
     add_campaign("saga", Plan { ..catch_up_plan(), order: :story, ads: ["a", "b"] })
     add_group("beach", ["a", "b"], per_hour: 1)
     first = ask("ann")
-    expect watch("ann", 1) == "-" and settle(first, true).status() == 200
-    expect watch("ann", 2) == "- -"
+    expect watch("ann") == "-" and settle(first, true).status() == 200
+    expect watch("ann", times: 2) == "- -"
     move_clock(1h)
-    expect watch("ann", 4) == "b - - -"
+    expect watch("ann", times: 4) == "b #2 - - -"
 
     expect blockers("saga") == "story_finished 3, group_limit 2, unconfirmed_chapter 1"
     views = report_on("saga").blocked_by
@@ -49,7 +49,7 @@ test "a limit is blamed when another campaign gets the request, but not once the
     viewer_limits: List<Limit> = [Limit { impressions: 1, per_seconds: 60 }]
     add_campaign("capped", Plan { ..catch_up_plan(), viewer_limits })
     add_campaign("small", Plan { ..catch_up_plan(), total: 2, hourly_ceiling: 2, ads: ["b"] })
-    expect watch("ann", 4) == "a b b -"
+    expect watch("ann", times: 4) == "a b b -"
     expect blockers("capped") == "viewer_limit 2"
     expect blockers("small") == "" and report_on("small").stage is :finished
   })
@@ -75,18 +75,18 @@ test "delivery rows are sorted, come in pages and survive a crash" {
     expect put_fields("bank", `"ads":["loan"],"formats":{"loan":["video","banner"]}`).status()
       == 201
     expect planner().get("/reports/bank/delivery").body == `{"rows":[]}`
-    expect watch_on("a", "sport", "video") == "loan on sport in video"
-    expect ask_on("a", "sport", "video").status() == 201
-    expect watch_on("a", "sport", "banner") == "loan on sport in banner"
-    expect settle(ask_on("a", "news", "banner"), false).status() == 200
-    expect watch_on("a", "") == "loan"
+    expect watch("a", "sport", "video") == "loan on sport in video"
+    expect ask("a", "sport", "video").status() == 201
+    expect watch("a", "sport", "banner") == "loan on sport in banner"
+    expect settle(ask("a", "news", "banner"), false).status() == 200
+    expect watch("a") == "loan"
 
     kill()
     start([])
     first_two = `{"ad":"loan","confirmed":1,"pending":0},`
       + `{"placement":"sport","ad":"loan","format":"banner","confirmed":1,"pending":0}`
     third = `{"placement":"sport","ad":"loan","format":"video","confirmed":1,"pending":1}`
-    expect planner().get("/reports/bank/delivery").json_at("rows") == "[{first_two},{third}]"
+    expect delivery_rows("bank") == "[{first_two},{third}]"
     page = planner().get("/reports/bank/delivery?limit=2")
     expect page.json_at("rows") == "[{first_two}]"
     expect planner().get("/reports/bank/delivery?from={page.text_at("next")}").body
@@ -96,6 +96,6 @@ test "delivery rows are sorted, come in pages and survive a crash" {
 
     // The rows outlast the plan that they were served under.
     expect put_fields("bank", `"ads":["card"],"placements":[{"name":"news"}]`).status() == 200
-    expect planner().get("/reports/bank/delivery").json_at("rows") == "[{first_two},{third}]"
+    expect delivery_rows("bank") == "[{first_two},{third}]"
   })
 }

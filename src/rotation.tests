@@ -3,9 +3,7 @@ import tasks
 import server/scenarios { kill, start }
 import ./plan { Ads, Formats, Name, Placement, Plan }
 import ./samples { midway_plan }
-import ./scene {
-  add_campaign, add_group, ask, planner, put_plan, settle, watch, watch_on, with_server,
-}
+import ./scene { add_campaign, add_group, ask, delivery_rows, put_plan, settle, watch, with_server }
 
 with scenarios
 
@@ -13,18 +11,18 @@ test "new viewers get a rotation's ads in turn, whatever the others do" {
   with_server(() => {
     add_campaign("spring", midway_plan(["a", "b", "c"]))
     for number in 0..300 {
-      expect watch("viewer-{number}", 1) == ["a", "b", "c"][number % 3]
+      expect watch("viewer-{number}") == ["a", "b", "c"][number % 3]
     }
 
-    expect planner().get("/reports/spring/delivery").json_at("rows")
+    expect delivery_rows("spring")
       == `[{"ad":"a","confirmed":100,"pending":0},{"ad":"b","confirmed":100,"pending":0},`
         + `{"ad":"c","confirmed":100,"pending":0}]`
 
-    expect watch("viewer-1", 2) == "c a"
+    expect watch("viewer-1", times: 2) == "c a"
     expect settle(ask("ann"), false).text_at("ad") == "a"
     kill()
     start([])
-    expect watch("bo", 1) == "b"
+    expect watch("bo") == "b"
   })
 }
 
@@ -37,9 +35,9 @@ test "new viewers take turns separately in each format" {
 
   with_server(() => {
     add_campaign("spring", Plan { ..midway_plan(["a", "b", "c"]), formats })
-    seen = List.filled_by(5, i => watch_on("viewer-{i}", "", ["video", "banner"][i % 2]))
+    seen = List.filled_by(5, i => watch("viewer-{i}", formats: ["video", "banner"][i % 2]))
     expect seen == ["a in video", "a in banner", "c in video", "b in banner", "a in video"]
-    expect watch_on("viewer-0", "", "banner") == "c in banner"
+    expect watch("viewer-0", formats: "banner") == "c in banner"
   })
 }
 
@@ -56,8 +54,8 @@ test "a new viewer skips an ad that a group holds back, and the next goes on fro
     })
 
     add_group("twins", ["b", "twin"], per_hour: 1)
-    expect watch_on("v", "news") == "twin on news"
-    expect ["u", "v", "w"].map(viewer => watch_on(viewer, "sport"))
+    expect watch("v", "news") == "twin on news"
+    expect ["u", "v", "w"].map(viewer => watch(viewer, "sport"))
       == ["a on sport", "c on sport", "a on sport"]
   })
 }
@@ -75,9 +73,9 @@ test "after a change of plan, a new viewer gets the ad after the last new viewer
 
   with_server(() => {
     add_campaign("spring", midway_plan(["a", "b", "c"]))
-    expect watch("ann", 1) == "a" and watch("bo", 1) == "b"
+    expect watch("ann") == "a" and watch("bo") == "b"
     expect put_plan("spring", midway_plan(Ads(ads.words().map(ad => Name(ad))))).status() == 200
-    expect watch("cy", 1) == expected
+    expect watch("cy") == expected
   })
 }
 
@@ -86,7 +84,7 @@ test "a story's viewers don't decide where a rotation that replaces it starts" {
     add_campaign("spring", Plan { ..midway_plan(["a", "b", "c"]), order: :story })
     expect settle(ask("ann"), false).status() == 200
     expect put_plan("spring", midway_plan(["a", "b", "c"])).status() == 200
-    expect watch("bo", 1) == "a"
+    expect watch("bo") == "a"
   })
 }
 

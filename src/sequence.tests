@@ -13,15 +13,15 @@ fn three_ads(order: Order) -> Plan { Plan { ..catch_up_plan(), order, ads: ["a",
 
 test "each viewer gets the ads in order, and a plain story only once" {
   (order, expected, second) = each(
-    (Order.story, "a b c - -", "a b"),
-    (:looping_story, "a b c a b", "a b"),
+    (Order.story, "a #1 b #2 c #3 - -", "a #1 b #2"),
+    (:looping_story, "a #1 b #2 c #3 a #1 b #2", "a #1 b #2"),
     (:rotation, "a b c a b", "b c"),
   )
 
   with_server(() => {
     add_campaign("spring", three_ads(order))
-    expect watch("ann", 5) == expected
-    expect watch("bo", 2) == second
+    expect watch("ann", times: 5) == expected
+    expect watch("bo", times: 2) == second
   })
 }
 
@@ -59,7 +59,7 @@ test "a story can be rewritten only until it has begun" {
   with_server(() => {
     add_campaign("spring", three_ads(:rotation))
     expect put_plan("spring", three_ads(:story)).status() == 200
-    expect watch("ann", 1) == "a"
+    expect watch("ann") == "a #1"
     for plan in [three_ads(:rotation), Plan { ..three_ads(:story), ads: ["c", "b", "a"] }] {
       expect put_plan("spring", plan).text_at("error") == "order_is_fixed"
     }
@@ -69,10 +69,10 @@ test "a story can be rewritten only until it has begun" {
 test "a rotation's ads can be replaced as it runs, but it can't become a story" {
   with_server(() => {
     add_campaign("spring", three_ads(:rotation))
-    expect watch("ann", 2) == "a b"
+    expect watch("ann", times: 2) == "a b"
     expect put_plan("spring", three_ads(:story)).text_at("error") == "order_is_fixed"
     expect put_plan("spring", Plan { ..catch_up_plan(), ads: ["z"] }).status() == 200
-    expect watch("ann", 2) == "z z"
+    expect watch("ann", times: 2) == "z z"
   })
 }
 

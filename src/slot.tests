@@ -3,7 +3,7 @@ import tasks
 import server/scenarios { wait }
 import ./plan { Placement }
 import ./scene {
-  ad_server, add_group, ask_on, blockers, planner, put_fields, report_on, settle, watch_on,
+  ad_server, add_group, ask, blockers, delivery_rows, planner, put_fields, report_on, settle, watch,
   with_server,
 }
 
@@ -12,8 +12,8 @@ with scenarios
 test "a campaign with placements only runs in them, and loses no request elsewhere" {
   with_server(() => {
     expect put_fields("film", `"ads":["trailer"],"placements":[{"name":"sport"}]`).status() == 201
-    expect watch_on("a", "news") == "-" and watch_on("a", "") == "-"
-    expect watch_on("a", "sport") == "trailer on sport"
+    expect watch("a", "news") == "-" and watch("a") == "-"
+    expect watch("a", "sport") == "trailer on sport"
     expect planner().get("/reports/film").json_at("blocked_by") == "[]"
     expect planner().get("/campaigns/film").json_at("placements") == `[{"name":"sport"}]`
   })
@@ -22,11 +22,11 @@ test "a campaign with placements only runs in them, and loses no request elsewhe
 test "a story's placements can change as it runs, and a pending chapter stands" {
   with_server(() => {
     expect not put_fields("trip", `"ads":["a","b"]`, order: "story").contains("placements")
-    pending = ask_on("ann", "news")
+    pending = ask("ann", "news")
     moved = `"ads":["a","b"],"placements":[{"name":"sport"}]`
     expect put_fields("trip", moved, order: "story").status() == 200
     expect settle(pending, true).text_at("placement") == "news"
-    expect watch_on("ann", "news") == "-" and watch_on("ann", "sport") == "b #2 on sport"
+    expect watch("ann", "news") == "-" and watch("ann", "sport") == "b #2 on sport"
   })
 }
 
@@ -38,18 +38,18 @@ test "a placement's limit counts what's confirmed and pending there" {
   with_server(() => {
     expect put_toys(`[{"name":"games","at_most":2},{"name":"kids","at_most":300}]`) == 201
     expect report_on("toys").unreachable == 698
-    (first, second) = (ask_on("a", "games"), ask_on("a", "games"))
+    (first, second) = (ask("a", "games"), ask("a", "games"))
     expect first.text_at("ad") == "robot" and second.text_at("ad") == "robot"
-    expect watch_on("a", "games") == "-" and blockers("toys") == "placement_limit 1"
+    expect watch("a", "games") == "-" and blockers("toys") == "placement_limit 1"
     blocker = report_on("toys").blocked_by[0]
     expect blocker.placement == "games" and blocker.group is none
 
     expect settle(first, false).status() == 200
-    expect watch_on("a", "games") == "robot on games" and watch_on("a", "kids") == "robot on kids"
+    expect watch("a", "games") == "robot on games" and watch("a", "kids") == "robot on kids"
 
     expect put_toys(`[{"name":"games","at_most":1},{"name":"kids","at_most":300}]`) == 200
     expect settle(second, true).status() == 200
-    expect watch_on("a", "games") == "-" and report_on("toys").unreachable == 698
+    expect watch("a", "games") == "-" and report_on("toys").unreachable == 698
     expect put_toys(`[{"name":"games","at_most":1},{"name":"kids"}]`) == 200
     expect report_on("toys").unreachable == 0
   })
@@ -58,15 +58,15 @@ test "a placement's limit counts what's confirmed and pending there" {
 test "a limit that's added later counts what was already served there" {
   with_server(() => {
     expect put_fields("shoes", `"ads":["boot"]`).status() == 201
-    for name in ["games", "games", "news"] { expect watch_on("a", name) == "boot on {name}" }
+    for name in ["games", "games", "news"] { expect watch("a", name) == "boot on {name}" }
 
     limited = `"ads":["boot"],"placements":[{"name":"games","at_most":3},{"name":"sport"}]`
     expect put_fields("shoes", limited).status() == 200
-    expect ["games", "games", "news", "sport"].map(name => watch_on("a", name))
+    expect ["games", "games", "news", "sport"].map(name => watch("a", name))
       == ["boot on games", "-", "-", "boot on sport"]
     expect blockers("shoes") == "placement_limit 1"
     expect report_on("shoes").blocked_by[0].placement == "games"
-    expect planner().get("/reports/shoes/delivery").json_at("rows")
+    expect delivery_rows("shoes")
       == `[{"placement":"games","ad":"boot","confirmed":3,"pending":0},`
         + `{"placement":"news","ad":"boot","confirmed":1,"pending":0},`
         + `{"placement":"sport","ad":"boot","confirmed":1,"pending":0}]`
@@ -76,7 +76,7 @@ test "a limit that's added later counts what was already served there" {
 test "requests that race for a placement don't pass its limit" {
   with_server(() => {
     expect put_toys(`[{"name":"games","at_most":2}]`) == 201
-    statuses = simulate(only: [], () => tasks.map_index(3, i => ask_on("{i}", "games").status()))
+    statuses = simulate(only: [], () => tasks.map_index(3, i => ask("{i}", "games").status()))
     expect statuses.sorted() == [201, 201, 204]
   })
 }
@@ -84,9 +84,9 @@ test "requests that race for a placement don't pass its limit" {
 test "expired impressions free their room in a placement" {
   with_server(() => {
     expect put_toys(`[{"name":"games","at_most":2}]`) == 201
-    expect List.filled_by(3, _ => ask_on("a", "games").status()) == [201, 201, 204]
+    expect List.filled_by(3, _ => ask("a", "games").status()) == [201, 201, 204]
     wait(5m + 3s)
-    expect List.filled_by(3, _ => ask_on("a", "games").status()) == [201, 201, 204]
+    expect List.filled_by(3, _ => ask("a", "games").status()) == [201, 201, 204]
   })
 }
 
@@ -109,7 +109,7 @@ test "bad placements are refused" {
     for list in lists { expect put_toys(list) == 400 }
 
     expect put_fields("toys", `"ads":["robot"]`).status() == 201
-    expect ask_on("a", "Front Page").status() == 400
+    expect ask("a", "Front Page").status() == 400
     for body in [`{"viewer":"a","placement":""}`, `{"viewer":"a","placement":null}`] {
       expect ad_server().post("/impressions", body).status() == 400
     }
@@ -123,11 +123,11 @@ test "pace decides among the campaigns that fit, and the others lose no request"
     film = `"ads":["trailer"],"formats":{"trailer":["video"]},"placements":[{"name":"sport"}]`
     sale = `"ads":["offer"],"formats":{"offer":["banner","square"]}`
     expect put_fields("film", film).status() == 201 and put_fields("sale", sale).status() == 201
-    expect watch_on("a", "news", "video") == "-"
-    expect watch_on("a", "", "video") == "-"
-    expect watch_on("a", "sport", "square banner") == "offer on sport in square"
-    expect watch_on("a", "sport", "banner video") == "trailer on sport in video"
-    expect watch_on("a", "") == "offer"
+    expect watch("a", "news", "video") == "-"
+    expect watch("a", formats: "video") == "-"
+    expect watch("a", "sport", "square banner") == "offer on sport in square"
+    expect watch("a", "sport", "banner video") == "trailer on sport in video"
+    expect watch("a") == "offer"
     expect blockers("film") == "" and blockers("sale") == ""
   })
 }
@@ -135,7 +135,7 @@ test "pace decides among the campaigns that fit, and the others lose no request"
 test "a plan without formats fits any slot, and keeps one turn for them all" {
   with_server(() => {
     expect put_fields("plain", `"ads":["a","b","c"]`).status() == 201
-    expect ["video", "", "banner"].map(formats => watch_on("ann", "", formats)) == ["a", "b", "c"]
+    expect ["video", "", "banner"].map(formats => watch("ann", formats: formats)) == ["a", "b", "c"]
   })
 }
 
@@ -144,14 +144,14 @@ test "a story goes on across slots, and waits for one that can show its next cha
     + `"formats":{"leaving":["video","banner"],"lost":["video"],"home":["banner","video"]}`
   with_server(() => {
     expect put_fields("trip", trip, order: "story").status() == 201
-    expect watch_on("b", "news", "banner") == "leaving #1 on news in banner"
-    expect watch_on("b", "news", "banner") == "-"
-    expect watch_on("b", "news", "audio") == "-"
-    second = ask_on("b", "sport", "banner video")
+    expect watch("b", "news", "banner") == "leaving #1 on news in banner"
+    expect watch("b", "news", "banner") == "-"
+    expect watch("b", "news", "audio") == "-"
+    second = ask("b", "sport", "banner video")
     expect second.int_at("chapter") == 2 and second.text_at("format") == "video"
-    expect watch_on("b", "news", "banner") == "-"
+    expect watch("b", "news", "banner") == "-"
     expect settle(second, true).status() == 200
-    expect watch_on("b", "news", "video banner") == "home #3 on news in video"
+    expect watch("b", "news", "video banner") == "home #3 on news in video"
     expect blockers("trip") == "chapter_format 1, unconfirmed_chapter 1"
 
     spoiler = `"ads":["home"],"formats":{"home":["audio"]},"placements":[{"name":"radio"}]`
@@ -168,7 +168,7 @@ test "a rotation keeps a viewer's turn for each format, and for none" {
   with_server(() => {
     expect put_fields("mix", mix).status() == 201
     asked = ["video", "banner", "video", "banner", "video", "", ""]
-    expect asked.map(formats => watch_on("c", "", formats))
+    expect asked.map(formats => watch("c", formats: formats))
       == ["v1 in video", "b1 in banner", "v2 in video", "b2 in banner", "v1 in video", "v1", "v2"]
   })
 }
@@ -178,11 +178,11 @@ test "a viewer's limits span formats and placements" {
   with_server(() => {
     expect put_fields("cola", cola, limits: `{"impressions":2,"per_seconds":3600}`).status() == 201
     add_group("cans", ["can"], per_hour: 1)
-    expect watch_on("d", "news", "banner") == "can on news in banner"
-    expect watch_on("d", "sport", "video") == "-"
+    expect watch("d", "news", "banner") == "can on news in banner"
+    expect watch("d", "sport", "video") == "-"
     expect blockers("cola") == "group_limit 1" and report_on("cola").blocked_by[0].group == "cans"
-    expect watch_on("d", "sport", "video banner") == "bottle on sport in banner"
-    expect watch_on("d", "games", "banner") == "-"
+    expect watch("d", "sport", "video banner") == "bottle on sport in banner"
+    expect watch("d", "games", "banner") == "-"
     expect blockers("cola") == "group_limit 1, viewer_limit 1"
   })
 }
@@ -191,7 +191,7 @@ test "a request with bad formats is refused" {
   with_server(() => {
     expect put_fields("toys", `"ads":["robot"]`).status() == 201
     for formats in ["video video", "Video", "1 2 3 4 5 6 7 8 9 10 11"] {
-      expect ask_on("a", "", formats).status() == 400
+      expect ask("a", formats: formats).status() == 400
     }
 
     for body in [`{"viewer":"a","formats":[]}`, `{"viewer":"a","formats":null}`] {
@@ -199,6 +199,6 @@ test "a request with bad formats is refused" {
     }
 
     expect report_on("toys").pending == 0
-    expect ask_on("a", "", "1 2 3 4 5 6 7 8 9 10").status() == 201
+    expect ask("a", formats: "1 2 3 4 5 6 7 8 9 10").status() == 201
   })
 }

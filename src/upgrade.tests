@@ -7,7 +7,9 @@ import ./ledger
 import ./main
 import ./plan { Limit, Plan }
 import ./samples { add_pending, catch_up_plan, one_campaign, opening }
-import ./scene { ad_server, add_campaign, add_group, planner, put_plan, token_settings, watch }
+import ./scene {
+  ad_server, add_campaign, add_group, delivery_rows, put_plan, token_settings, watch,
+}
 import ./slot { Slot }
 import ./state { Campaign, CampaignIndexes, Impression, ImpressionIndexes, Progress }
 
@@ -59,10 +61,10 @@ test "what a viewer saw before an upgrade still counts" with scenarios {
     viewer_limits: List<Limit> = [Limit { impressions: 3, per_seconds: 3600 }]
     add_campaign("spring", Plan { ..catch_up_plan(), viewer_limits, ads: ["a", "b"] })
     add_group("jingle", ["a"], per_hour: 1)
-    expect watch("ann", 2) == "a b"
+    expect watch("ann", times: 2) == "a b"
     kill()
     start([])
-    expect watch("ann", 2) == "b -"
+    expect watch("ann", times: 2) == "b -"
   })
 }
 
@@ -142,16 +144,14 @@ fn main_after_older_release() -> u8 {
   main.main()
 }
 
-fn rows() -> Text { planner().get("/reports/spring/delivery").json_at("rows") }
-
 test "impressions from before an upgrade are billed once, and can be settled" with scenarios {
   scenarios.run(main_after_older_release, settings: token_settings + ["IS_FIRST_START=yes"], () => {
-    expect rows() == `[{"ad":"a","confirmed":1,"pending":1}]`
+    expect delivery_rows("spring") == `[{"ad":"a","confirmed":1,"pending":1}]`
     expect ad_server().put("/impressions/pending/outcome", `{"appeared":true}`).body
       == `{"id":"pending","campaign":"spring","ad":"a","status":"confirmed"}`
     kill()
     start(["IS_FIRST_START=no"])
-    expect rows() == `[{"ad":"a","confirmed":2,"pending":0}]`
+    expect delivery_rows("spring") == `[{"ad":"a","confirmed":2,"pending":0}]`
   })
 }
 
@@ -159,6 +159,6 @@ test "a viewer goes on from the turn that an earlier release saved, and moves no
     with scenarios {
   scenarios.run(main_after_older_release, settings: token_settings + ["IS_FIRST_START=yes"], () => {
     expect put_plan("spring", Plan { ..catch_up_plan(), ads: ["a", "b", "c"] }).status() == 200
-    expect watch("ann", 1) == "b" and watch("bo", 1) == "a"
+    expect watch("ann") == "b" and watch("bo") == "a"
   })
 }
