@@ -41,6 +41,14 @@ test "a plan that makes no sense is refused" {
   })
 }
 
+test "a plan with a misspelled field is refused" {
+  with_server(() => {
+    refusal = put_fields("spring", `"ads":["a"],"patern":[1]`)
+    expect refusal.status() == 400 and refusal.text_at("error") == "unknown_name"
+    expect planner().get("/campaigns/spring").status() == 404
+  })
+}
+
 test "a total can be raised, but not cut below what's taken" {
   with_server(() => {
     add_campaign("spring", catch_up_plan())

@@ -1,8 +1,11 @@
+import json
 import tasks
-import server/scenarios { Reply, kill, move_clock, set_disk_fault, start, wait }
+import server/scenarios { Reply, TestClient, kill, move_clock, set_disk_fault, start, wait }
 import ./plan { Plan }
-import ./samples { catch_up_plan }
-import ./scene { ad_server, add_campaign, ask, count_served, planner, settle, with_server }
+import ./samples { catch_up_plan, midway_plan }
+import ./scene {
+  ad_server, add_campaign, ask, count_served, planner, report_on, settle, with_server,
+}
 
 with scenarios
 
@@ -14,16 +17,44 @@ test "requests that race for the last impressions don't exceed the total" {
   })
 }
 
-fn ask_with_key() -> Reply {
-  ad_server().with_header("idempotency-key", "slot-1").post("/impressions", `{"viewer":"ann"}`)
+fn ask_with_key(caller: TestClient, viewer: Str) -> Reply {
+  body = json.object().put("viewer", viewer).finish()
+  caller.with_header("idempotency-key", "k").post("/impressions", body)
+}
+
+test "an idempotency key outlasts a restart, and is for one caller and one request" {
+  with_server(() => {
+    add_campaign("spring", midway_plan(["a"]))
+    first = ask_with_key(ad_server(), "u")
+    expect first.status() == 201
+    kill()
+    start([])
+    again = ask_with_key(ad_server(), "u")
+    expect again.status() == 201 and again.body == first.body
+
+    reused = ask_with_key(ad_server(), "v")
+    expect reused.status() == 409 and reused.text_at("error") == "key_reused"
+    other = ask_with_key(planner(), "u")
+    expect other.status() == 201 and other.text_at("id") != first.text_at("id")
+    expect report_on("spring").pending == 2
+  })
 }
 
 test "whatever fails, a retry doesn't take a second impression" {
   with_server(() => {
     add_campaign("spring", Plan { ..catch_up_plan(), total: 2 })
-    _ = simulate(() => ask_with_key())
-    expect ask_with_key().status() == 201
+    _ = simulate(() => ask_with_key(ad_server(), "ann"))
+    expect ask_with_key(ad_server(), "ann").status() == 201
     expect count_served(2) == 1
+  })
+}
+
+test "a viewer is 1 to 256 bytes" {
+  longest = "é".repeat(128)
+  with_server(() => {
+    add_campaign("spring", midway_plan(["a"]))
+    expect ask(longest).status() == 201
+    expect ask("{longest}x").status() == 400 and ask("").status() == 400
   })
 }
 

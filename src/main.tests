@@ -1,6 +1,6 @@
 import server/access_test { Customer }
 import server/request_search
-import server/scenarios { anonymous, checkpoint, kill, start }
+import server/scenarios { anonymous, checkpoint, kill, set_disk_fault, start }
 import ./plan { Plan }
 import ./samples { catch_up_plan }
 import ./scene { ad_server, add_campaign, add_group, ask, planner, settle, with_server }
@@ -33,6 +33,15 @@ test "asking for an ad or confirming one takes a token" {
   with_server(() => {
     expect anonymous().post("/impressions", `{"viewer":"ann"}`).status() == 401
     expect anonymous().put("/impressions/1/outcome", `{"appeared":true}`).status() == 401
+  })
+}
+
+test "/healthz needs no token, and stays 200 while a full disk refuses writes" {
+  with_server(() => {
+    add_campaign("spring", catch_up_plan())
+    expect anonymous().get("/healthz").status() == 200
+    set_disk_fault(:full)
+    expect ask("ann").status() == 507 and anonymous().get("/healthz").status() == 200
   })
 }
 

@@ -1,7 +1,7 @@
 // Campaigns whose ads keep failing to appear.
 import tasks
 import server/scenarios { kill, start }
-import ./plan { Limit, Placement, Plan }
+import ./plan { Formats, Limit, Name, Placement, Plan }
 import ./samples { midway_plan }
 import ./scene {
   add_campaign, ask, blockers, put_plan, report_on, settle, wait_until, watch, with_server,
@@ -109,5 +109,27 @@ test "misses that are sent at the same time are each counted once" {
     _ = simulate(only: [], () => tasks.map_index(3, i => settle(served[i % 2], false)))
     miss("ann")
     expect ask("ann").status() == 204
+  })
+}
+
+test "a hold covers the whole campaign, and a pending ad's miss starts it again" {
+  formats = Map<Name, Formats>.of_pairs([("a", ["video"]), ("b", ["banner"])])
+  with_server(() => {
+    add_campaign("broken", Plan { ..midway_plan(["a", "b"]), formats })
+    wait_until(0)
+    pending = ask("first", formats: "video")
+    for number in 0..20 {
+      expect settle(ask("viewer-{number}", formats: "video"), false).status() == 200
+    }
+
+    wait_until(10)
+    expect watch("at-10", formats: "banner") == "-"
+    wait_until(30)
+    expect settle(pending, false).status() == 200
+    wait_until(89)
+    expect watch("at-89", formats: "banner") == "-"
+    wait_until(91)
+    expect watch("at-91", formats: "banner") == "b in banner"
+    expect blockers("broken") == "not_appearing 2"
   })
 }

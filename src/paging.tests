@@ -47,6 +47,25 @@ test "a damaged `from` is refused, and doesn't give the first page again" {
   })
 }
 
+test "a good `from` is refused if it's sent twice" {
+  with_server(() => {
+    for name in ["spring", "summer"] { add_campaign(name, midway_plan(["a"])) }
+    next = first_next("/reports")
+    expect not is_refused("/reports", next) and is_refused("/reports", "{next}&from={next}")
+  })
+}
+
+// A `next` never expires, so these two were kept from a release.
+test "a `next` that a release has given still works" {
+  with_server(() => {
+    for name in ["spring", "summer"] { add_campaign(name, midway_plan(["a", "c"])) }
+    expect watch("ann", times: 4) == "a a c c"
+    reports = planner().get("/reports?from=WyJyZXBvcnRzIiwic3ByaW5nIl0.842c4439")
+    expect reports.text_at("reports.0.campaign") == "summer"
+    expect ads_on("from=WyJzcHJpbmcvZGVsaXZlcnkiLFsic3ByaW5nIiwiIiwiYSIsIiJdXQ.56a71c0a") == "c"
+  })
+}
+
 test "a `next` still works when the row before it has gone" {
   with_server(() => {
     add_campaign("spring", midway_plan(["a", "c", "d"]))

@@ -79,6 +79,35 @@ test "after a change of plan, a new viewer gets the ad after the last new viewer
   })
 }
 
+test "an ad that's listed twice has two turns, and one delivery row" {
+  with_server(() => {
+    add_campaign("spring", midway_plan(["a", "a", "b"]))
+    expect List.filled_by(6, i => watch("viewer-{i}")).join(" ") == "a a b a a b"
+    expect delivery_rows("spring")
+      == `[{"ad":"a","confirmed":4,"pending":0},{"ad":"b","confirmed":2,"pending":0}]`
+  })
+}
+
+test "when the ads are reordered, a viewer's own turn keeps its position" {
+  with_server(() => {
+    add_campaign("spring", midway_plan(["a", "b", "c"]))
+    expect watch("u") == "a"
+    expect put_plan("spring", midway_plan(["c", "a", "b"])).status() == 200
+    kill()
+    start([])
+    expect watch("u") == "a" and watch("v") == "b"
+  })
+}
+
+test "a viewer who was served a chapter has a turn in a rotation that replaces the story" {
+  with_server(() => {
+    add_campaign("spring", Plan { ..midway_plan(["a", "b", "c"]), order: :story })
+    expect settle(ask("u"), false).text_at("ad") == "a"
+    expect put_plan("spring", midway_plan(["a", "b", "c"])).status() == 200
+    expect ["u", "v", "w"].map(viewer => watch(viewer)) == ["b", "a", "b"]
+  })
+}
+
 test "a story's viewers don't decide where a rotation that replaces it starts" {
   with_server(() => {
     add_campaign("spring", Plan { ..midway_plan(["a", "b", "c"]), order: :story })

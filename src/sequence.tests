@@ -3,8 +3,8 @@ import server/scenarios { move_clock, power_loss, start, wait }
 import ./campaigns
 import ./model { sees_too_soon }
 import ./plan { Ads, Order }
-import ./samples { catch_up_plan, opening }
-import ./scene { add_campaign, ask, put_plan, settle, watch, with_server }
+import ./samples { catch_up_plan, midway_plan, opening }
+import ./scene { add_campaign, ask, blockers, put_plan, settle, watch, with_server }
 import ./state { Campaign }
 
 with scenarios
@@ -52,6 +52,21 @@ test "two slots on one page don't get two chapters" {
     add_campaign("spring", three_ads(:story))
     statuses = simulate(only: [], () => tasks.map_index(2, _ => ask("ann").status()))
     expect statuses.sorted() == [201, 204]
+  })
+}
+
+test "a rerun starts from the first chapter, and the first run's lost request stays counted" {
+  plan = Plan { ..midway_plan(["a", "b"]), order: :story }
+  with_server(() => {
+    add_campaign("first", plan)
+    expect watch("u", times: 3) == "a #1 b #2 -"
+    add_campaign("second", plan)
+    rerun = settle(ask("u"), true)
+    expect rerun.text_at("campaign") == "second"
+    expect rerun.text_at("ad") == "a" and rerun.int_at("chapter") == 1
+    expect blockers("first") == "story_finished 1"
+    expect put_plan("first", Plan { ..plan, total: 200_000 }).status() == 200
+    expect blockers("first") == "story_finished 1"
   })
 }
 
