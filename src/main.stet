@@ -1,5 +1,5 @@
 // A service that paces ad campaigns. NOTES.md lists what must always hold, and `State.rules` in
-// state.stet holds every change to the data to it.
+// rules.stet holds every change to the data to it.
 
 import cores
 import settings

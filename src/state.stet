@@ -1,5 +1,13 @@
 // The stored data. rules.stet has the rules that every change to it has to follow.
 part rules
+part rules/billing
+part rules/deadlines
+part rules/misses
+part rules/pace
+part rules/rotations
+part rules/slots
+part rules/stories
+part rules/viewers
 
 import server/saved_state { Tx }
 import server/store
