@@ -4,7 +4,7 @@ import server/http { Request, Response, Staff }
 import server/verbs { Verbs }
 import ./pace
 import ./plan { Name, Plan }
-import ./sequence
+import ./spoilers
 import ./state { Campaign, State, database }
 
 pub fn add_routes(edit router: http.Router<Text>) {
@@ -32,7 +32,7 @@ pub fn save_plan(edit state: State, name: Name, plan: Plan, now: Moment) {
   claim succeeds
     == (pace.has_airtime(plan)
       and suits_what_was_served((old state).campaigns.row(name), plan)
-      and sequence.keeps_stories_in_order(old state, name, plan, now))
+      and spoilers.keeps_stories_in_order(old state, name, plan, now))
   claim if succeeds { state.campaigns.row(name)?.plan == plan }
   claim state.campaigns.differs_only_at((old state).campaigns, name)
 
@@ -55,7 +55,7 @@ pub fn save_plan(edit state: State, name: Name, plan: Plan, now: Moment) {
     )
   }
 
-  if sequence.clashes_with_another(state, name, plan, now) {
+  if spoilers.clashes_with_another(state, name, plan, now) {
     fail error.conflict(
       "One campaign would show another's chapter out of order.",
       code: "spoils_story",

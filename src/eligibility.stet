@@ -1,8 +1,9 @@
 // Decides which ad a campaign may show a viewer, or which limit stops it.
 import ./exposure
-import ./sequence
+import ./rotation
 import ./slot { Slot, can_show, runs_in }
 import ./state { Progress, State, hour_of }
+import ./story
 
 // What kept a campaign from a request that it wanted.
 pub type Obstacle =
@@ -82,11 +83,11 @@ pub fn Visit.offer_from(edit self, state: State, campaign: Str) -> Offer {
   positions: List<Size> = if plan.order.is_story {
     progress = state.progress_of(@viewer, campaign)
     if progress.tally.pending > 0 { return :blocked(:unconfirmed_chapter) }
-    chapter = sequence.next_chapter(plan, progress) else return :blocked(:story_finished)
+    chapter = story.next_chapter(plan, progress) else return :blocked(:story_finished)
     if not @slot.fits(plan, plan.ads[chapter]) { return :blocked(:chapter_format) }
     [chapter]
   } else {
-    sequence.rotation(state, @viewer, campaign, plan, @slot)
+    rotation.line_up(state, @viewer, campaign, plan, @slot)
   }
 
   if exposure.campaign_usage(state, @viewer, campaign, plan.viewer_limits, @now) is not :has_room {
@@ -182,8 +183,8 @@ pub spec fn is_in_turn(
   plan = state.campaigns.row(campaign)?.plan else return false
   plan.order is not :rotation or every other in 0..plan.ads.size {
     if fits_slot(state, campaign, other, slot)
-        and sequence.place_in_line(state, viewer, campaign, plan, slot, other)
-          < sequence.place_in_line(state, viewer, campaign, plan, slot, position) {
+        and rotation.place_in_line(state, viewer, campaign, plan, slot, other)
+          < rotation.place_in_line(state, viewer, campaign, plan, slot, position) {
       not viewer_has_room(state, campaign, viewer, other, now)
     }
   }

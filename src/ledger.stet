@@ -3,12 +3,12 @@ import error
 import ./choice { Pick }
 import ./eligibility { Obstacle }
 import ./exposure
-import ./sequence
 import ./slot { Slot }
 import ./state {
   Campaign, FirstTurn, Impression, Loss, Misses, State, Status, bills_in_step, hour_of,
   keeps_viewer_limits,
 }
+import ./story
 
 // Records a pending impression of the ad that was picked.
 pub fn reserve(edit state: State, id: Str, pick: Pick, viewer: Str, now: Moment) -> Impression {
@@ -32,7 +32,7 @@ pub fn reserve(edit state: State, id: Str, pick: Pick, viewer: Str, now: Moment)
     status: :pending,
     placement: pick.slot.placement,
     format: pick.slot.format_for(campaign.plan, ad),
-    lap: if campaign.plan.order.is_story { sequence.lap(campaign.plan, progress) } else { none },
+    lap: if campaign.plan.order.is_story { story.lap(campaign.plan, progress) } else { none },
   }
 
   if state.is_first_turn(impression) {
@@ -101,7 +101,7 @@ pub fn record_outcome(edit state: State, id: Str, appeared: Bool, now: Moment) -
   claim if succeeds
       and (old state).impressions.row(id) is some(was)
       and was.status is :pending | :expired {
-    sequence.moves_on_rightly(old state, state, was, appeared)
+    story.moves_on_rightly(old state, state, was, appeared)
   }
 
   impression = error.found(state.impressions.get(id))
@@ -207,7 +207,7 @@ fn close(edit state: State, id: Str, was: Impression, status: Status, at: Moment
     | (:expired, :confirmed)
   claim bills_in_step(old state, state)
 
-  is_extra = status is :confirmed and not sequence.is_next_chapter(state, was)
+  is_extra = status is :confirmed and not story.is_next_chapter(state, was)
   var campaign = state.campaign_of(was)
   campaign.tally.close_one(was.status, status)
   state.campaigns.put(was.campaign, campaign)

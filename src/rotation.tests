@@ -1,4 +1,3 @@
-// Where a rotation starts the viewers who have no turn yet.
 import tasks
 import server/scenarios { kill, start }
 import ./plan { Ads, Formats, Name, Placement, Plan }

@@ -1,7 +1,7 @@
 // The time, plans and states that tests start from.
 import ./choice { Pick }
 import ./ledger
-import ./plan { Ads, Count, Plan }
+import ./plan { Ads, Count, Order, Plan }
 import ./state { Campaign, State }
 
 // Monday 2027-03-01 at 09:00 UTC. Every scene begins just after it.
@@ -24,6 +24,8 @@ pub fn midway_plan(ads: Ads, total: Count = 100_000) -> Plan {
 pub fn catch_up_plan() -> Plan {
   Plan { ..midway_plan(["a"], total: 1000), starts: opening - 90h, ends: opening + 10h }
 }
+
+pub fn three_ads(order: Order) -> Plan { Plan { ..catch_up_plan(), order, ads: ["a", "b", "c"] } }
 
 // Returns a state whose only campaign is "spring".
 pub fn one_campaign(plan: Plan = catch_up_plan()) -> State {

@@ -14,7 +14,8 @@ import server/store
 import ./exposure
 import ./pace
 import ./plan { Group, Name, Placement, Plan, Position }
-import ./sequence
+import ./spoilers
+import ./story
 
 // How many of some impressions are confirmed, and how many are pending.
 pub data Tally { confirmed: Size = 0, pending: Size = 0 }

@@ -24,7 +24,7 @@ inline fn moves_on_by_one(before: State, after: State) -> Bool {
     if impression.status is not :confirmed { return true }
     moved = after.progress_of(was.viewer, was.campaign).place()
       - before.progress_of(was.viewer, was.campaign).place()
-    moved == if sequence.is_next_chapter(before, was) { 1 } else { 0 }
+    moved == if story.is_next_chapter(before, was) { 1 } else { 0 }
   })
 
   others_stayed = after.progress.all_changes(before.progress, (_, old_row, new_row) => {
@@ -48,7 +48,7 @@ inline fn spoils_no_story(before: State, after: State, now: Moment) -> Bool {
   after.campaigns.all_changes(before.campaigns, (name, old_row, new_row) => {
     plan = (new_row else return true).plan
     (old_row is some(was) and was.plan == plan)
-      or not sequence.clashes_with_another(after, name, plan, now)
+      or not spoilers.clashes_with_another(after, name, plan, now)
   })
 }
 
