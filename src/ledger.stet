@@ -5,10 +5,10 @@ import ./eligibility { Obstacle }
 import ./exposure
 import ./slot { Slot }
 import ./state {
-  Campaign, FirstTurn, Impression, Loss, Misses, State, Status, bills_in_step, hour_of,
-  keeps_viewer_limits,
+  Campaign, Impression, Loss, Misses, State, Status, bills_in_step, hour_of, keeps_viewer_limits,
 }
 import ./story
+import ./turns
 
 // Records a pending impression of the ad that was picked.
 pub fn reserve(edit state: State, id: Str, pick: Pick, viewer: Str, now: Moment) -> Impression {
@@ -35,19 +35,8 @@ pub fn reserve(edit state: State, id: Str, pick: Pick, viewer: Str, now: Moment)
     lap: if campaign.plan.order.is_story { story.lap(campaign.plan, progress) } else { none },
   }
 
-  if state.is_first_turn(impression) {
-    next_ad = campaign.plan.ads.get(pick.position + 1) else campaign.plan.ads[0]
-    first_turn = FirstTurn { position: pick.position, ad, next_ad }
-    state.first_turns.put((pick.campaign, impression.format else ""), first_turn)
-  }
-
+  turns.move_past(edit state, edit progress, campaign.plan, impression)
   progress.tally.pending += 1
-  if impression.format is some(format) {
-    state.format_turns.put((viewer, pick.campaign, format), pick.position + 1)
-  } else {
-    progress.next_turn = pick.position + 1
-  }
-
   state.progress.put((viewer, pick.campaign), progress)
 
   campaign.tally.pending += 1

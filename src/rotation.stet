@@ -1,7 +1,8 @@
-// The order in which a rotation's ads take turns.
+// The order in which to try a rotation's ads for a slot.
 import ./plan { Name, Plan }
 import ./slot { Slot, can_show }
-import ./state { FirstTurn, State }
+import ./state { State }
+import ./turns
 
 // A rotation's ads line up by how well the slot likes their best format, and then by turn.
 pub spec fn place_in_line(
@@ -36,11 +37,12 @@ spec fn turns_until(
 ) -> Int {
   opaque
 
-  turn =
-    own_turn(state, viewer, campaign, format) else new_viewers_turn(state, campaign, plan, format)
+  turn = own_turn(state, viewer, campaign, format)
+    else turns.next_first_turn(state, campaign, plan, format)
   (position - turn).floor_mod(plan.ads.size)
 }
 
+// This doesn't call turns.stet, or a slip there would change the claims along with the code.
 spec fn own_turn(state: State, viewer: Str, campaign: Str, format: Name?) -> Size? {
   if format is some(name) { return state.format_turns.row((viewer, campaign, name)) }
   progress = state.progress.row((viewer, campaign)) else return none
@@ -74,8 +76,8 @@ pub fn line_up(state: State, viewer: Str, campaign: Str, plan: Plan, slot: Slot)
       }
 
       if not best.has(format) { continue }
-      fitting =
-        turns(state, viewer, campaign, plan, format).filter(position => best[position] == format)
+      fitting = in_turn_order(state, viewer, campaign, plan, format)
+        .filter(position => best[position] == format)
       prove wanted.find(format) == rank
       prove every position in fitting {
         place_in_line(state, viewer, campaign, plan, slot, position)
@@ -95,7 +97,7 @@ pub fn line_up(state: State, viewer: Str, campaign: Str, plan: Plan, slot: Slot)
     return positions
   }
 
-  turns(state, viewer, campaign, plan, none)
+  in_turn_order(state, viewer, campaign, plan, none)
 }
 
 spec fn are_in_line(
@@ -115,28 +117,24 @@ spec fn are_in_line(
 }
 
 // Returns the position of every ad, starting with the one whose turn it is.
-fn turns(state: State, viewer: Str, campaign: Str, plan: Plan, format: Name?) -> List<Size> {
+fn in_turn_order(
+  state: State,
+  viewer: Str,
+  campaign: Str,
+  plan: Plan,
+  format: Name?,
+) -> List<Size> {
   claim every position in 0..plan.ads.size { result.has(position) }
   claim every steps, position in result {
     position < plan.ads.size
       and turns_until(state, viewer, campaign, plan, format, position) == steps
   }
 
-  next_turn =
-    state.turn_of(viewer, campaign, format) else new_viewers_turn(state, campaign, plan, format)
+  next_turn = turns.turn_of(state, viewer, campaign, plan, format)
   positions: List<Size> = List.filled_by(plan.ads.size, turn => (next_turn + turn) % plan.ads.size)
   prove every position in 0..plan.ads.size { positions.has(position) } by {
     prove positions[(position - next_turn).floor_mod(plan.ads.size)] == position
   }
 
   positions
-}
-
-// Returns the position after the ad that the last viewer with no turn got.
-fn new_viewers_turn(state: State, campaign: Str, plan: Plan, format: Name?) -> Size {
-  FirstTurn { position, ad, next_ad } =
-    state.first_turns.get((campaign, format else "")) else return 0
-  if plan.ads.get(position) == ad { return position + 1 }
-  if plan.ads.find(ad) is some(moved) { return moved + 1 }
-  plan.ads.find(next_ad) else position + 1
 }

@@ -16,6 +16,7 @@ import ./pace
 import ./plan { Group, Name, Placement, Plan, Position }
 import ./spoilers
 import ./story
+import ./turns
 
 // How many of some impressions are confirmed, and how many are pending.
 pub data Tally { confirmed: Size = 0, pending: Size = 0 }
@@ -98,12 +99,11 @@ pub fn Impression.delivery_key(self) -> DeliveryKey {
   (@campaign, @placement else "", @ad, @format else "")
 }
 
-// How far one viewer has come in one campaign. Only a rotation uses `next_turn`, for impressions
-// that have no format.
+// How far one viewer has come in one campaign.
 pub data Progress {
   tally: Tally = Tally {},
-  next_turn: Size = 0,
-  extras: Size = 0,  // the confirmed impressions that weren't their next chapter
+  next_turn: Size = 0,  // moved by each ad or chapter that has no format (turns.stet)
+  extras: Size = 0,     // the confirmed impressions that weren't their next chapter
 } where extras <= tally.confirmed
 
 // Returns how many chapters of a story the viewer has come through, over all of its laps.
@@ -131,7 +131,7 @@ pub type State {
   pub losses: store.Table<(Text, Text, Text), Loss> = store.Table(),
   // By campaign. A confirmation removes the row.
   pub misses: store.Table<Text, Misses> = store.Table(),
-  // The latest, by campaign and format. No format is "".
+  // The latest, by campaign and format (turns.stet).
   pub first_turns: store.Table<(Text, Text), FirstTurn> = store.Table(),
   // By id.
   pub impressions: store.Table<Text, Impression, store.OnDisk, ImpressionIndexes> = store.Table(),
@@ -145,7 +145,7 @@ pub type State {
   pub deliveries: store.Table<DeliveryKey, Tally, store.OnDisk> = store.Table(),
   // By viewer and campaign.
   pub progress: store.Table<(Text, Text), Progress, store.OnDisk> = store.Table(),
-  // Each format's own `next_turn`, by viewer, campaign and format.
+  // By viewer, campaign and format (turns.stet).
   pub format_turns: store.Table<(Text, Text, Text), Size, store.OnDisk> = store.Table(),
   // Two for each impression that may have appeared. This is a table and not an index, since a proof
   // can't see into an index on disk.
@@ -199,18 +199,6 @@ pub fn State.is_held_back(self, campaign: Str, now: Moment) -> Bool {
 
 pub fn State.progress_of(self, viewer: Str, campaign: Str) -> Progress {
   @progress.get((viewer, campaign)) else Progress {}
-}
-
-// Returns the position after the viewer's last ad in this format, or none if they have had none.
-pub fn State.turn_of(self, viewer: Str, campaign: Str, format: Name?) -> Size? {
-  if format is some(name) { return @format_turns.get((viewer, campaign, name)) }
-  next_turn = @progress_of(viewer, campaign).next_turn
-  if next_turn == 0 { none } else { next_turn }
-}
-
-pub fn State.is_first_turn(self, impression: Impression) -> Bool {
-  not impression.is_chapter
-    and @turn_of(impression.viewer, impression.campaign, impression.format) is none
 }
 
 pub fn State.edit_delivery(edit self, impression: Impression, change: fn(edit Tally)) {

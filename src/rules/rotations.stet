@@ -5,7 +5,7 @@ inline fn first_turns_follow_new_viewers(before: State, after: State) -> Bool {
   by_new_viewers = all_served(before, after, impression => {
     key = (impression.campaign, impression.format else "")
     last = after.first_turns.get(key)
-    if not before.is_first_turn(impression) { return last == before.first_turns.get(key) }
+    if not turns.is_first_turn(before, impression) { return last == before.first_turns.get(key) }
     last is some(turn) and turn.position == impression.position and turn.ad == impression.ad
   })
 
