@@ -1,5 +1,6 @@
 // Decides which ad a campaign may show a viewer, or which limit stops it.
 import ./exposure
+import ./misses
 import ./rotation
 import ./slot { Slot, can_show, runs_in }
 import ./state { Progress, State, hour_of }
@@ -71,7 +72,7 @@ pub fn Visit.offer_from(edit self, state: State, campaign: Str) -> Offer {
 
   plan = (state.campaigns.get(campaign) else panic("a contender exists")).plan
   if not @slot.suits(plan) { return :unsuited }
-  if state.is_held_back(campaign, @now) { return :blocked(:not_appearing) }
+  if misses.is_held_back(state, campaign, @now) { return :blocked(:not_appearing) }
   if state.served_in_hour(campaign, @now) >= plan.hourly_ceiling {
     return :blocked(:hourly_ceiling)
   }
@@ -145,7 +146,7 @@ pub spec fn placement_has_room(state: State, campaign: Str, slot: Slot) -> Bool 
 // The campaign isn't held back, its hour has room, and if the ad is a chapter, it's the viewer's
 // next.
 pub spec fn may_show(state: State, campaign: Str, viewer: Str, position: Int, now: Moment) -> Bool {
-  if state.is_held_back(campaign, now) { return false }
+  if misses.is_held_back(state, campaign, now) { return false }
   plan = state.campaigns.row(campaign)?.plan else return false
   progress = state.progress.row((viewer, campaign)) else Progress {}
   (state.hours.row((campaign, hour_of(now))) else 0) < plan.hourly_ceiling and match plan.order {

@@ -3,9 +3,11 @@ import error
 import ./choice { Pick }
 import ./eligibility { Obstacle }
 import ./exposure
+import ./misses
+import ./plan { Plan }
 import ./slot { Slot }
 import ./state {
-  Campaign, Impression, Loss, Misses, State, Status, bills_in_step, hour_of, keeps_viewer_limits,
+  Campaign, Impression, Loss, Progress, State, Status, bills_in_step, hour_of, keeps_viewer_limits,
 }
 import ./story
 import ./turns
@@ -20,37 +22,55 @@ pub fn reserve(edit state: State, id: Str, pick: Pick, viewer: Str, now: Moment)
 
   var campaign = state.campaigns.get(pick.campaign) else panic("a picked campaign exists")
   var progress = state.progress_of(viewer, pick.campaign)
-  ad = campaign.plan.ads[pick.position]
-  impression = Impression {
-    campaign: pick.campaign,
-    viewer,
-    ad,
-    position: pick.position,
-    is_chapter: campaign.plan.order.is_story,
-    served_at: now,
-    closes_at: now + Duration.from_seconds(campaign.plan.confirm_within_seconds),
-    status: :pending,
-    placement: pick.slot.placement,
-    format: pick.slot.format_for(campaign.plan, ad),
-    lap: if campaign.plan.order.is_story { story.lap(campaign.plan, progress) } else { none },
-  }
-
+  impression = new_impression(campaign.plan, progress, pick, viewer, now)
   turns.move_past(edit state, edit progress, campaign.plan, impression)
-  progress.tally.pending += 1
-  state.progress.put((viewer, pick.campaign), progress)
-
-  campaign.tally.pending += 1
-  state.campaigns.put(pick.campaign, campaign)
-  state.hours.put((pick.campaign, hour_of(now)), state.served_in_hour(pick.campaign, now) + 1)
-  if impression.placement is some(placement) {
-    state.placed.put((pick.campaign, placement), state.taken_in(pick.campaign, placement) + 1)
-  }
-
-  state.edit_delivery(impression, tally => tally.pending += 1)
+  count_as_pending(edit state, impression, campaign, progress)
   state.impressions.insert(id, impression)
   state.add_sightings(id, impression)
   proof exposure.room_is_enough(old state, state, id, viewer, pick.campaign, now)
   impression
+}
+
+fn new_impression(
+  plan: Plan,
+  progress: Progress,
+  pick: Pick,
+  viewer: Str,
+  now: Moment,
+) -> Impression {
+  ad = plan.ads[pick.position]
+  Impression {
+    campaign: pick.campaign,
+    viewer,
+    ad,
+    position: pick.position,
+    is_chapter: plan.order.is_story,
+    served_at: now,
+    closes_at: now + Duration.from_seconds(plan.confirm_within_seconds),
+    status: :pending,
+    placement: pick.slot.placement,
+    format: pick.slot.format_for(plan, ad),
+    lap: if plan.order.is_story { story.lap(plan, progress) } else { none },
+  }
+}
+
+// Adds a new impression to every count. It saves the rows of its campaign and its viewer, which the
+// caller has already read.
+fn count_as_pending(
+  edit state: State,
+  impression: Impression,
+  take campaign: Campaign,
+  take progress: Progress,
+) {
+  campaign.tally.pending += 1
+  state.campaigns.put(impression.campaign, campaign)
+  state.edit_delivery(impression, tally => tally.pending += 1)
+
+  progress.tally.pending += 1
+  state.progress.put((impression.viewer, impression.campaign), progress)
+
+  add_to_hour(edit state, impression, 1)
+  add_to_placement(edit state, impression, 1)
 }
 
 // Records whether the ad appeared. Saying the same thing again changes nothing.
@@ -101,33 +121,14 @@ pub fn record_outcome(edit state: State, id: Str, appeared: Bool, now: Moment) -
   }
 
   // The job that expires impressions may be running late.
-  if impression.status is :expired or now >= impression.closes_at {
-    if not appeared or not allows_late_confirmation(state, impression, now) {
-      fail error.conflict("The time to confirm this impression has passed.", code: "expired")
-    }
+  is_late = impression.status is :expired or now >= impression.closes_at
+  if is_late { check_late_outcome(state, impression, appeared, now) }
 
-    if impression.status is :expired and not has_room_again(state, impression) {
-      fail error.conflict(
-        "This impression expired, and its campaign's total or its placement is now full.",
-        code: "expired",
-      )
-    }
-
-    state.misses.remove(impression.campaign)
-
-    // It's only the news that's late: the ad can't have appeared after its deadline.
-    return close(edit state, id, impression, :confirmed, impression.closes_at)
-  }
-
-  if appeared {
-    state.misses.remove(impression.campaign)
-  } else {
-    earlier = state.misses.get(impression.campaign)?.in_a_row else 0
-    state.misses.put(impression.campaign, Misses { in_a_row: earlier + 1, last_at: now })
-  }
-
-  // If the clock was set back, the ad still didn't appear before it was served.
-  close(edit state, id, impression, outcome, max(now, impression.served_at))
+  // If it's late, only the news is: the ad can't have appeared after its deadline. And if the clock
+  // was set back, the ad still didn't appear before it was served.
+  closes_at = if is_late { impression.closes_at } else { max(now, impression.served_at) }
+  misses.record(edit state, impression.campaign, appeared, now)
+  close(edit state, id, impression, outcome, closes_at)
 }
 
 spec fn may_confirm_late(state: State, impression: Impression, now: Moment) -> Bool {
@@ -139,6 +140,20 @@ spec fn may_confirm_late(state: State, impression: Impression, now: Moment) -> B
     })
 
   now - impression.closes_at < 1s * seconds and (impression.status is :pending or has_room)
+}
+
+// Fails unless the outcome is a confirmation that the plan still allows, and has room for.
+fn check_late_outcome(state: State, impression: Impression, appeared: Bool, now: Moment) {
+  if not appeared or not allows_late_confirmation(state, impression, now) {
+    fail error.conflict("The time to confirm this impression has passed.", code: "expired")
+  }
+
+  if impression.status is :expired and not has_room_again(state, impression) {
+    fail error.conflict(
+      "This impression expired, and its campaign's total or its placement is now full.",
+      code: "expired",
+    )
+  }
 }
 
 fn allows_late_confirmation(state: State, impression: Impression, now: Moment) -> Bool {
@@ -191,6 +206,7 @@ pub fn expire_overdue(edit state: State, now: Moment, most: Size) {
   }
 }
 
+// Gives an impression its new status, and moves every count to match.
 fn close(edit state: State, id: Str, was: Impression, status: Status, at: Moment) -> Impression {
   require (was.status, status) is (:pending, :confirmed | :missed | :expired)
     | (:expired, :confirmed)
@@ -207,22 +223,30 @@ fn close(edit state: State, id: Str, was: Impression, status: Status, at: Moment
   if is_extra { progress.extras += 1 }
   state.progress.put((was.viewer, was.campaign), progress)
 
-  // An expired impression may have appeared, so it keeps its place in its hour.
-  if status is :missed {
-    served = state.served_in_hour(was.campaign, was.served_at)
-    state.hours.put((was.campaign, hour_of(was.served_at)), served - 1)
-  }
+  // An expired impression may have appeared, so only a missed one leaves its hour.
+  if status is :missed { add_to_hour(edit state, was, -1) }
 
-  gained = if was.status is :expired { 1 } else if status is :confirmed { 0 } else { -1 }
-  if gained != 0 and was.placement is some(placement) {
-    state.placed.put((was.campaign, placement), state.taken_in(was.campaign, placement) + gained)
-  }
+  // A placement counts what's confirmed or pending. So a miss or an expiry gives its room back, and
+  // a confirmation after an expiry takes it again.
+  if status is :missed | :expired { add_to_placement(edit state, was, -1) }
+  if was.status is :expired { add_to_placement(edit state, was, 1) }
 
   closed = Impression { ..was, status, closes_at: at }
   state.impressions.put(id, closed)
   state.remove_sightings(id, was)
   state.add_sightings(id, closed)
   closed
+}
+
+fn add_to_hour(edit state: State, impression: Impression, change: Int) {
+  served = state.served_in_hour(impression.campaign, impression.served_at)
+  state.hours.put((impression.campaign, hour_of(impression.served_at)), served + change)
+}
+
+fn add_to_placement(edit state: State, impression: Impression, change: Int) {
+  placement = impression.placement else return
+  taken = state.taken_in(impression.campaign, placement)
+  state.placed.put((impression.campaign, placement), taken + change)
 }
 
 // Counts a request that a limit kept from a campaign.

@@ -1,4 +1,3 @@
-// Campaigns whose ads keep failing to appear.
 import tasks
 import server/scenarios { kill, start }
 import ./plan { Formats, Limit, Name, Placement, Plan }

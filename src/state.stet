@@ -12,6 +12,7 @@ part rules/viewers
 import server/saved_state { Tx }
 import server/store
 import ./exposure
+import ./misses
 import ./pace
 import ./plan { Group, Name, Placement, Plan, Position }
 import ./spoilers
@@ -183,18 +184,6 @@ pub fn State.taken_in(self, campaign: Str, placement: Str) -> Size {
 pub fn State.room_in(self, campaign: Str, placement: Placement) -> Size? {
   at_most = try placement.at_most
   max(at_most - @taken_in(campaign, placement.name), 0)
-}
-
-const misses_before_hold = 20
-const hold_time = 60s
-
-// A miss counts toward no limit, so without this a broken ad would stay furthest behind for good.
-pub fn State.is_held_back(self, campaign: Str, now: Moment) -> Bool {
-  Misses { in_a_row, last_at } = @misses.get(campaign) else return false
-
-  // A clock that's set back a little doesn't end the hold, and one that's set back a day doesn't
-  // add a day to it.
-  in_a_row >= misses_before_hold and -hold_time < now - last_at < hold_time
 }
 
 pub fn State.progress_of(self, viewer: Str, campaign: Str) -> Progress {

@@ -22,5 +22,7 @@ inline fn misses_follow_outcomes(before: State, after: State, now: Moment) -> Bo
 }
 
 inline fn serves_none_held_back(before: State, after: State, now: Moment) -> Bool {
-  all_served(before, after, impression => { not before.is_held_back(impression.campaign, now) })
+  all_served(before, after, impression => {
+    not misses.is_held_back(before, impression.campaign, now)
+  })
 }
