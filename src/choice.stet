@@ -1,7 +1,8 @@
 // Chooses what to show a viewer. Nothing here changes the state.
 part proofs/choice
 
-import ./eligibility { Obstacle, Visit }
+import ./eligibility { Visit }
+import ./losses { LostRequest }
 import ./pace { Standing }
 import ./slot { Slot }
 import ./state { Campaign, State }
@@ -9,8 +10,8 @@ import ./state { Campaign, State }
 // An ad, by its position in its campaign's list, and the slot that it's for.
 pub data Pick { campaign: Text, position: Size, slot: Slot = Slot {} }
 
-// `passed_over` has each campaign that would have had the request, if a limit hadn't stopped it.
-pub data Choice { pick: Pick?, passed_over: List<(Text, Obstacle)> }
+// `lost` has an entry for each campaign that a limit stopped before there was a pick.
+pub data Choice { pick: Pick?, lost: List<LostRequest> }
 
 data Contender { name: Text, standing: Standing, ends: Moment }
 
@@ -35,7 +36,7 @@ pub fn choose(state: State, viewer: Str, slot: Slot, now: Moment) -> Choice {
   // If any campaign is eligible there's an ad, and it's from the one that outranks the others.
   claim if state.sightings_match() { is_winner(state, result.pick?.campaign, viewer, slot, now) }
 
-  var visit = Visit(viewer, slot, now), passed_over = List<(Text, Obstacle)>()
+  var visit = Visit(viewer, slot, now), lost = List<LostRequest>()
   contenders = ranked_contenders(state, now)
   for rank, contender in contenders {
     invariant if state.sightings_match() {
@@ -47,14 +48,14 @@ pub fn choose(state: State, viewer: Str, slot: Slot, now: Moment) -> Choice {
     match visit.offer_from(state, contender.name) {
       :ad(position) => return Choice {
         pick: Pick { campaign: contender.name, position, slot },
-        passed_over,
+        lost,
       }
-      :blocked(obstacle) => passed_over.push((contender.name, obstacle))
-      :unsuited => {}
+      :blocked(obstacle) => lost.push(LostRequest { campaign: contender.name, obstacle })
+      :passed_over => {}
     }
   }
 
-  Choice { pick: none, passed_over }
+  Choice { pick: none, lost }
 }
 
 // The winner is eligible, and outranks every other campaign that is. With no winner, none is.

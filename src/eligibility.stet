@@ -1,39 +1,17 @@
 // Decides which ad a campaign may show a viewer, or which limit stops it.
 import ./exposure
+import ./losses { Obstacle, ObstacleKind }
 import ./misses
 import ./rotation
 import ./slot { Slot, can_show, runs_in }
 import ./state { Progress, State, hour_of }
 import ./story
 
-// What kept a campaign from a request that it wanted.
-pub type Obstacle =
-  | not_appearing
-  | hourly_ceiling
-  | placement_limit(Text)
-  | unconfirmed_chapter
-  | story_finished
-  | chapter_format
-  | viewer_limit
-  | group_limit(Text)
+// A campaign that's `blocked` has lost the request. One that's `passed_over` doesn't suit the slot,
+// so it never wanted the request, and hasn't lost it.
+pub type Offer = ad(position: Size) | blocked(Obstacle) | passed_over
 
-// Returns what reports call this kind of limit, and the name of its group or placement, or "".
-// These are stored.
-pub fn Obstacle.label(self) -> (Text, Text) {
-  match self {
-    :not_appearing => ("not_appearing", "")
-    :hourly_ceiling => ("hourly_ceiling", "")
-    :placement_limit(placement) => ("placement_limit", placement)
-    :unconfirmed_chapter => ("unconfirmed_chapter", "")
-    :story_finished => ("story_finished", "")
-    :chapter_format => ("chapter_format", "")
-    :viewer_limit => ("viewer_limit", "")
-    :group_limit(group) => ("group_limit", group)
-  }
-}
-
-// A campaign that's `unsuited` to the slot didn't want the request, so it hasn't lost one.
-pub type Offer = ad(position: Size) | blocked(Obstacle) | unsuited
+fn blocked_by(kind: ObstacleKind, name: Str = "") -> Offer { :blocked(Obstacle { kind, name }) }
 
 // One request for an ad. Many ads can share a group, so it remembers which groups have room.
 pub type Visit { viewer: Text, slot: Slot, now: Moment, group_has_room: Map<Text, Bool> = Map() }
@@ -71,28 +49,28 @@ pub fn Visit.offer_from(edit self, state: State, campaign: Str) -> Offer {
   }
 
   plan = (state.campaigns.get(campaign) else panic("a contender exists")).plan
-  if not @slot.suits(plan) { return :unsuited }
-  if misses.is_held_back(state, campaign, @now) { return :blocked(:not_appearing) }
+  if not @slot.suits(plan) { return :passed_over }
+  if misses.is_held_back(state, campaign, @now) { return blocked_by(:not_appearing) }
   if state.served_in_hour(campaign, @now) >= plan.hourly_ceiling {
-    return :blocked(:hourly_ceiling)
+    return blocked_by(:hourly_ceiling)
   }
 
   if @slot.listed_in(plan) is some(listed) and state.room_in(campaign, listed) == 0 {
-    return :blocked(:placement_limit(listed.name))
+    return blocked_by(:placement_limit, listed.name)
   }
 
   positions: List<Size> = if plan.order.is_story {
     progress = state.progress_of(@viewer, campaign)
-    if progress.tally.pending > 0 { return :blocked(:unconfirmed_chapter) }
-    chapter = story.next_chapter(plan, progress) else return :blocked(:story_finished)
-    if not @slot.fits(plan, plan.ads[chapter]) { return :blocked(:chapter_format) }
+    if progress.tally.pending > 0 { return blocked_by(:unconfirmed_chapter) }
+    chapter = story.next_chapter(plan, progress) else return blocked_by(:story_finished)
+    if not @slot.fits(plan, plan.ads[chapter]) { return blocked_by(:chapter_format) }
     [chapter]
   } else {
     rotation.line_up(state, @viewer, campaign, plan, @slot)
   }
 
   if exposure.campaign_usage(state, @viewer, campaign, plan.viewer_limits, @now) is not :has_room {
-    return :blocked(:viewer_limit)
+    return blocked_by(:viewer_limit)
   }
 
   full_group = @full_group_of(state, plan.ads[positions[0]]) else return :ad(positions[0])
@@ -112,7 +90,7 @@ pub fn Visit.offer_from(edit self, state: State, campaign: Str) -> Offer {
     }
   }
 
-  :blocked(:group_limit(full_group))
+  blocked_by(:group_limit, full_group)
 }
 
 // The campaign has an ad that fits the slot, and that no limit or hold keeps from this viewer.

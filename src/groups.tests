@@ -1,6 +1,7 @@
 import tasks
 import server/scenarios { move_clock }
 import ./choice
+import ./losses { LostRequest, Obstacle }
 import ./plan { Limit, Plan }
 import ./samples { catch_up_plan, one_pending, opening }
 import ./scene { add_campaign, add_group, ask, planner, put_group, watch, with_server }
@@ -102,6 +103,6 @@ test "groups that an earlier release saved past the limit still apply, and can b
   expect save_group(edit state, "new", strict) fails e and e.client_code() == "too_many_groups"
   save_group(edit state, "g99", strict)
 
-  expect choice.choose(state, "ann", Slot {}, opening).passed_over
-    == [("spring", :group_limit("g99"))]
+  expect choice.choose(state, "ann", Slot {}, opening).lost
+    == [LostRequest { campaign: "spring", obstacle: Obstacle { kind: :group_limit, name: "g99" } }]
 }

@@ -7,6 +7,7 @@ import server/verbs { Verbs }
 import ./choice
 import ./eligibility
 import ./ledger
+import ./losses
 import ./plan { Formats, Name }
 import ./slot { Slot, is_best_format }
 import ./state { Impression, State, Status, database }
@@ -122,9 +123,7 @@ fn serve(edit state: State, edit tx: Tx, viewer: Str, slot: Slot) -> ImpressionV
   }
 
   chosen = choice.choose(state, viewer, slot, tx.now)
-  for (campaign, obstacle) in chosen.passed_over {
-    ledger.record_loss(edit state, campaign, obstacle, tx.now)
-  }
+  for lost in chosen.lost { losses.record(edit state, lost, tx.now) }
 
   pick = try chosen.pick
   id = tx.new_id()

@@ -1,13 +1,13 @@
 // Records impressions, and keeps the counts of them in step.
 import error
 import ./choice { Pick }
-import ./eligibility { Obstacle }
+import ./eligibility
 import ./exposure
 import ./misses
 import ./plan { Plan }
 import ./slot { Slot }
 import ./state {
-  Campaign, Impression, Loss, Progress, State, Status, bills_in_step, hour_of, keeps_viewer_limits,
+  Campaign, Impression, Progress, State, Status, bills_in_step, hour_of, keeps_viewer_limits,
 }
 import ./story
 import ./turns
@@ -247,11 +247,4 @@ fn add_to_placement(edit state: State, impression: Impression, change: Int) {
   placement = impression.placement else return
   taken = state.taken_in(impression.campaign, placement)
   state.placed.put((impression.campaign, placement), taken + change)
-}
-
-// Counts a request that a limit kept from a campaign.
-pub fn record_loss(edit state: State, campaign: Str, obstacle: Obstacle, now: Moment) {
-  (limit, name) = obstacle.label()
-  earlier = state.losses.get((campaign, limit, name))?.requests else 0
-  state.losses.put((campaign, limit, name), Loss { requests: earlier + 1, last_at: now })
 }

@@ -1,7 +1,7 @@
 // What a planner sets for a campaign.
 import json { Json }
 
-// Names a campaign, an ad or a group. It can go in a URL as it is.
+// Names a campaign, an ad, a group, a placement or a format. It can go in a URL as it is.
 pub type Name = Text
   where is_name(it), "must be 1 to 64 lower-case letters, digits, hyphens or underscores"
 

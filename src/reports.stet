@@ -4,6 +4,7 @@ import json { Json }
 import server/http { Request, Staff }
 import server/verbs { Verbs }
 import ./forecast
+import ./losses
 import ./pace
 import ./paging
 import ./plan { Name }
@@ -98,16 +99,15 @@ fn stage(campaign: Campaign, now: Moment) -> Stage {
 }
 
 fn obstacles(state: State, campaign: Str) -> List<ObstacleView> {
-  var views = List<ObstacleView>()
-  for ((_, limit, name), loss) in state.losses.all().under(campaign).to_list() {
-    views.push(ObstacleView {
-      limit,
-      group: if limit == "group_limit" { name } else { none },
-      placement: if limit == "placement_limit" { name } else { none },
+  views = losses.of_campaign(state, campaign).map(((obstacle, loss)) => {
+    ObstacleView {
+      limit: obstacle.kind.name,
+      group: if obstacle.kind is :group_limit { obstacle.name } else { none },
+      placement: if obstacle.kind is :placement_limit { obstacle.name } else { none },
       requests: loss.requests,
       last_at: loss.last_at,
-    })
-  }
+    }
+  })
 
   views.sorted_by(view => -view.requests)
 }

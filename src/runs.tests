@@ -4,6 +4,7 @@ import server/saved_state
 import ./campaigns
 import ./choice
 import ./ledger
+import ./losses
 import ./model { Model }
 import ./plan { Ads, Formats, Group, Limit, Limits, Name, Order, Placement, Placements, Plan }
 import ./reports
@@ -122,9 +123,7 @@ fn Run.ask(edit self) {
   slot = @some_slot()
   id = "{@model.impressions.size}"
   chosen = choice.choose(@state, viewer, slot, @model.now)
-  for (campaign, obstacle) in chosen.passed_over {
-    ledger.record_loss(edit @state, campaign, obstacle, @model.now)
-  }
+  for lost in chosen.lost { losses.record(edit @state, lost, @model.now) }
 
   served = chosen.pick.map(pick => ledger.reserve(edit @state, id, pick, viewer, @model.now))
   expect served == @model.ask(viewer, slot)

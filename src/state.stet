@@ -128,7 +128,7 @@ pub type State {
   // By name.
   pub campaigns: store.Table<Text, Campaign, store.InMemory, CampaignIndexes> = store.Table(),
   pub groups: store.Table<Text, Group, store.InMemory, GroupIndexes> = store.Table(),
-  // By campaign, and the obstacle's `label`.
+  // By campaign, and the obstacle's kind and name (losses.stet).
   pub losses: store.Table<(Text, Text, Text), Loss> = store.Table(),
   // By campaign. A confirmation removes the row.
   pub misses: store.Table<Text, Misses> = store.Table(),
