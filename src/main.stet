@@ -12,9 +12,9 @@ import server/saved_state_disk
 import ./campaigns
 import ./groups
 import ./impressions
+import ./older_data
 import ./reports
 import ./state { database }
-import ./upgrade
 
 // Planners are the staff, and may call every route.
 const ad_server_role = 0
@@ -73,10 +73,7 @@ fn main() {
   // Check the settings first, since opening the data may upgrade it, and that can't be undone.
   http_config.validate(host)
   with saved_state.Store = saved_state_disk.open(database, store_options) {
-    database.upkeep().run(() => {
-      upgrade.add_missing_sightings()
-      upgrade.add_missing_deliveries()
-    })
+    database.upkeep().run(() => older_data.upgrade())
 
     cores.each(config.core_count(port), _ => {
       http.serve(

@@ -120,7 +120,7 @@ pub data Loss { requests: Size, last_at: Moment }
 // The ads that a campaign has missed since it last had one confirmed.
 pub data Misses { in_a_row: Size, last_at: Moment }
 
-// How far upgrade.stet has gone through the impressions that are older than a table.
+// How far older_data.stet has gone through the impressions.
 pub type Upgrade = done_through(id: Text) | finished
 
 // The tables that grow with traffic are on disk.
@@ -151,9 +151,9 @@ pub type State {
   // Two for each impression that may have appeared. This is a table and not an index, since a proof
   // can't see into an index on disk.
   pub sightings: store.Table<Sighting, (), store.OnDisk> = store.Table(),
-  // This is false until upgrade.stet has gone through any impressions that are older than that
-  // table.
+  // The first release kept no sightings. This is false until older_data.stet has added them.
   pub has_all_sightings: Bool = false,
+  // It adds any missing sightings too, but the name is stored.
   pub delivery_upgrade: Upgrade = :done_through(""),
 }
 

@@ -7,17 +7,9 @@ import ./ledger
 import ./main
 import ./plan { Limit, Plan }
 import ./samples { add_pending, catch_up_plan, one_campaign, opening }
-import ./scene {
-  ad_server, add_campaign, add_group, delivery_rows, put_plan, token_settings, watch,
-}
+import ./scene { ad_server, add_group, delivery_rows, put_plan, token_settings, watch }
 import ./slot { Slot }
 import ./state { Campaign, CampaignIndexes, Impression, ImpressionIndexes, Progress }
-
-fn State.forget_sightings(edit self) {
-  for sighting in @sightings.all().keys() { @sightings.remove(sighting) }
-
-  @has_all_sightings = false
-}
 
 fn one_of_each_status() -> State {
   var state = one_campaign()
@@ -29,54 +21,19 @@ fn one_of_each_status() -> State {
   state
 }
 
-test "batches of any size add the sightings that serving would have" {
+test "batches of any size add the sightings and delivery rows that serving would have" {
   var state = one_of_each_status()
-  expected = state.sightings.all().keys()
-  state.forget_sightings()
-
-  size = each(1..=5)
-  var done: Text? = none
-  while not state.has_all_sightings { done = add_batch(edit state, done, size) }
-
-  expect expected.size == 6 and state.sightings.all().keys() == expected
-}
-
-fn forget_saved_sightings() {
-  with saved_state.Store = saved_state_disk.open(database) {
-    database.change(rules.no_caller(), (state, tx) => {
-      tx.skip_proof()
-      state.forget_sightings()
-    })
-  }
-}
-
-// Starts the server on its data as an earlier release would have left it.
-fn main_on_older_data() -> u8 {
-  expect forget_saved_sightings() succeeds
-  main.main()
-}
-
-test "what a viewer saw before an upgrade still counts" with scenarios {
-  scenarios.run(main_on_older_data, settings: token_settings, () => {
-    viewer_limits: List<Limit> = [Limit { impressions: 3, per_seconds: 3600 }]
-    add_campaign("spring", Plan { ..catch_up_plan(), viewer_limits, ads: ["a", "b"] })
-    add_group("jingle", ["a"], per_hour: 1)
-    expect watch("ann", times: 2) == "a b"
-    kill()
-    start([])
-    expect watch("ann", times: 2) == "b -"
-  })
-}
-
-test "batches of any size add the delivery rows that serving would have" {
-  var state = one_of_each_status()
-  expected = state.deliveries.all().to_list()
+  (sightings, rows) = (state.sightings.all().keys(), state.deliveries.all().to_list())
+  state.has_all_sightings = each(true, false)
+  if not state.has_all_sightings { state.sightings.clear() }
   state.deliveries.clear()
 
   size = each(1..=5)
-  while state.delivery_upgrade is not :finished { count_batch(edit state, size) }
+  while state.delivery_upgrade is not :finished { upgrade_batch(edit state, size) }
 
-  expect expected.size == 1 and state.deliveries.all().to_list() == expected
+  expect state.has_all_sightings
+  expect sightings.size == 6 and state.sightings.all().keys() == sightings
+  expect rows.size == 1 and state.deliveries.all().to_list() == rows
 }
 
 fn State.serve_without_lap(edit self, id: Str, position: Size, now: Moment) {
@@ -139,13 +96,39 @@ fn save_as_older(state: State) {
   }
 }
 
-fn main_after_older_release() -> u8 {
-  if Env.get("IS_FIRST_START") == "yes" { expect save_as_older(one_of_each_status()) succeeds }
-  main.main()
+// Runs a scene on a server whose first start is on this state, as the first release would have
+// saved it.
+fn with_older_data(older: State, scene: fn()) {
+  scenarios.run(
+    () => {
+      if Env.get("IS_FIRST_START") == "yes" { expect save_as_older(older) succeeds }
+      main.main()
+    },
+    settings: token_settings + ["IS_FIRST_START=yes"],
+    scene,
+  )
+}
+
+fn two_ads_seen() -> State {
+  viewer_limits: List<Limit> = [Limit { impressions: 3, per_seconds: 3600 }]
+  var state = one_campaign(Plan { ..catch_up_plan(), viewer_limits, ads: ["a", "b"] })
+  for position in 0..2 {
+    add_pending(edit state, "{position}", position)
+    _ = ledger.record_outcome(edit state, "{position}", true, opening)
+  }
+
+  state
+}
+
+test "what a viewer saw before an upgrade still counts" with scenarios {
+  with_older_data(two_ads_seen(), () => {
+    add_group("jingle", ["a"], per_hour: 1)
+    expect watch("ann", times: 2) == "b -"
+  })
 }
 
 test "impressions from before an upgrade are billed once, and can be settled" with scenarios {
-  scenarios.run(main_after_older_release, settings: token_settings + ["IS_FIRST_START=yes"], () => {
+  with_older_data(one_of_each_status(), () => {
     expect delivery_rows("spring") == `[{"ad":"a","confirmed":1,"pending":1}]`
     expect ad_server().put("/impressions/pending/outcome", `{"appeared":true}`).body
       == `{"id":"pending","campaign":"spring","ad":"a","status":"confirmed"}`
@@ -157,7 +140,7 @@ test "impressions from before an upgrade are billed once, and can be settled" wi
 
 test "a viewer goes on from the turn that an earlier release saved, and moves nobody else's"
     with scenarios {
-  scenarios.run(main_after_older_release, settings: token_settings + ["IS_FIRST_START=yes"], () => {
+  with_older_data(one_of_each_status(), () => {
     expect put_plan("spring", Plan { ..catch_up_plan(), ads: ["a", "b", "c"] }).status() == 200
     expect watch("ann") == "b" and watch("bo") == "a"
   })
