@@ -209,11 +209,21 @@ fn recent_count(
   }
 
   window_start = now - Duration.from_seconds(limit.per_seconds)
-  recent = state.sightings.all()
-    .under((viewer, subject.name, name))
-    .after(sightings_at(viewer, subject, name, window_start))
-  prove every key: Sighting {
-    recent.plan.rows.has(key)
+  recent = sightings_after(state, viewer, subject, name, window_start)
+  proof one_sighting_each(recent.plan.rows, state, viewer, subject, name, since)
+  recent.limit(limit.impressions + 1).count()
+}
+
+// Finds the viewer's sightings of one campaign or ad that close after `since`.
+pub inline fn sightings_after(
+  state: State,
+  viewer: Str,
+  subject: Subject,
+  name: Str,
+  since: Moment,
+) -> store.Iter<Sighting, (), store.OnDisk> {
+  claim every key: Sighting {
+    result.plan.rows.has(key)
       == (state.sightings.row(key) is not none
         and key.0 == viewer
         and key.1 == subject.name
@@ -223,41 +233,9 @@ fn recent_count(
     sightings_go_by_time(viewer, subject, name, since, key)
   }
 
-  proof one_sighting_each(recent.plan.rows, state, viewer, subject, name, since)
-  recent.limit(limit.impressions + 1).count()
-}
-
-// Returns whether the viewer has a confirmed impression of the campaign that closed after `since`.
-pub fn has_confirmed_since(state: State, viewer: Str, campaign: Str, since: Moment) -> Bool {
-  claim result == not every key: Sighting {
-    if state.sightings.row(key) is not none
-        and key.0 == viewer
-        and key.1 == Subject.campaign.name
-        and key.2 == campaign
-        and key.3 > since {
-      state.impressions.row(key.4)?.status is not some(:confirmed)
-    }
-  }
-
-  later = state.sightings.all()
-    .under((viewer, Subject.campaign.name, campaign))
-    .after(sightings_at(viewer, :campaign, campaign, since))
-  prove every key: Sighting {
-    later.plan.rows.has(key)
-      == (state.sightings.row(key) is not none
-        and key.0 == viewer
-        and key.1 == Subject.campaign.name
-        and key.2 == campaign
-        and key.3 > since)
-  } by {
-    sightings_go_by_time(viewer, :campaign, campaign, since, key)
-  }
-
-  for row in later {
-    if state.impressions.get(row.key().4)?.status is some(:confirmed) { return true }
-  }
-
-  false
+  state.sightings.all()
+    .under((viewer, subject.name, name))
+    .after(sightings_at(viewer, subject, name, since))
 }
 
 inline fn sightings_at(

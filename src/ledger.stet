@@ -211,6 +211,7 @@ fn close(edit state: State, id: Str, was: Impression, status: Status, at: Moment
   require (was.status, status) is (:pending, :confirmed | :missed | :expired)
     | (:expired, :confirmed)
   claim bills_in_step(old state, state)
+  claim story.moves_on_rightly(old state, state, was, status is :confirmed)
 
   is_extra = status is :confirmed and not story.is_next_chapter(state, was)
   var campaign = state.campaign_of(was)

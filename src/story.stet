@@ -1,5 +1,5 @@
 // A viewer's place in a story, and what moves them on.
-import ./exposure
+import ./older_data
 import ./plan { Plan }
 import ./state { Impression, Progress, State }
 
@@ -28,13 +28,10 @@ fn is_next_in(plan: Plan, state: State, impression: Impression) -> Bool {
   progress = state.progress_of(impression.viewer, impression.campaign)
   chapter = next_chapter(plan, progress) else return false
   if impression.position != chapter or impression.ad != plan.ads[chapter] { return false }
-  if impression.lap is some(served_in) { return served_in == lap(plan, progress) }
-
-  // An earlier release served it. To be on a later lap, its viewer has confirmed others since.
-  lap(plan, progress) == 0
-    or not exposure.has_confirmed_since(
-      state, impression.viewer, impression.campaign, impression.closes_at,
-    )
+  current_lap = lap(plan, progress)
+  served_in =
+    impression.lap else return older_data.is_from_current_lap(state, impression, current_lap)
+  served_in == current_lap
 }
 
 // What an impression's outcome does to its viewer's place. This leaves open whether a chapter from
