@@ -25,7 +25,7 @@ README.md says, under the same numbers, how much of each is proved.
 12. Paging never silently starts again from the top.
 
 ## Other rules
-These are in neither SPEC.md nor README.md. The owner decided those that are marked "(owner)".
+The owner decided those that are marked "(owner)".
 
 ### Stories
 - A viewer's place in a story is kept for each campaign, so a rerun starts from the first chapter.
