@@ -124,8 +124,8 @@ pub fn record_outcome(edit state: State, id: Str, appeared: Bool, now: Moment) -
   is_late = impression.status is :expired or now >= impression.closes_at
   if is_late { check_late_outcome(state, impression, appeared, now) }
 
-  // If it's late, only the news is: the ad can't have appeared after its deadline. And if the clock
-  // was set back, the ad still didn't appear before it was served.
+  // However late the news is, the ad can't have appeared after its deadline. And if the clock was
+  // set back, it still didn't appear before it was served.
   closes_at = if is_late { impression.closes_at } else { max(now, impression.served_at) }
   misses.record(edit state, impression.campaign, appeared, now)
   close(edit state, id, impression, outcome, closes_at)
