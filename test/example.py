@@ -1,8 +1,11 @@
 #!/usr/bin/env python3
 """Runs the example in README.md as it's written, and checks the replies that it shows."""
+import os
 import pathlib
 import re
+import shutil
 import subprocess
+import sys
 
 README = (pathlib.Path(__file__).resolve().parent.parent / "README.md").read_text()
 EXAMPLE = re.search(r"^## Try it$(.*?)^## ", README, re.M | re.S)[1]
@@ -16,6 +19,10 @@ def without_ids_or_times(replies):
     replies = re.sub(r'"id":"\w+"', '"id":ID', replies)
     return re.sub(r'"(confirm_by|last_at)":"[^"]+"', r'"\1":TIME', replies)
 
+
+if not (shutil.which("curl") and shutil.which("openssl")):
+    pathlib.Path(os.environ["SKIP_FILE"]).write_text("The example needs curl and openssl.")
+    sys.exit()
 
 # The program has already been built, so `stet build` only has to put it in its place.
 PRELUDE = """
